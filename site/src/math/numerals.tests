@@ -1,0 +1,23 @@
+fn reads_as(text: Str) -> Text { parse(text).text() }
+
+test "whole numbers, fractions and decimals are read exactly, in lowest terms" {
+  expect reads_as(" +7 ") == "7"
+  expect reads_as("-6/4") == "-3/2"
+  expect reads_as("− 6 / 3") == "-2"
+  expect reads_as("-0") == "0"
+  expect reads_as("0.1") == "1/10"
+  expect reads_as("-.250") == "-1/4"
+  expect reads_as("3.") == "3"
+}
+
+test "anything else is refused" {
+  text = each("", "-", ".", "x", "1/", "/2", "--1", "1/-2", "1/2/3", "1.2.3", "1 1/2", "1e3", "1,5")
+  expect parse(text) fails BadNumber.unreadable
+}
+
+expect parse("1/0") fails BadNumber.zero_denominator
+
+test "a fraction reads back from its text" (top: Int, bottom: u32) {
+  number = parse("{top}/{Int(bottom) + 1}")
+  expect parse(number.text()) == number
+}
