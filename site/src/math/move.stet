@@ -1,0 +1,46 @@
+// The three row operations, and which of them are legal. Rows are counted from 0.
+import ./fraction { Fraction }
+
+pub type Move =
+  | swap(first: Size, second: Size)
+  | scale(row: Size, factor: Fraction)
+  | add(source: Size, target: Size, factor: Fraction)
+
+pub type Refusal = no_such_row | same_row | zero_factor
+
+pub spec fn Move.is_legal(self, height: Int) -> Bool {
+  match self {
+    :swap(first, second) => first < height and second < height and first != second
+    :scale(row, factor) => row < height and not factor.is_zero()
+    :add(source, target, factor) =>
+      source < height and target < height and source != target and not factor.is_zero()
+  }
+}
+
+// Says why this move can't be made on a matrix that has `height` rows.
+pub fn Move.refusal(self, height: Size) -> Refusal? {
+  claim (result is none) == @is_legal(height)
+
+  if max(@source(), @target()) >= height { return :no_such_row }
+
+  // Adding -1 times a row to itself would be a back door to multiplying it by zero.
+  if self is not :scale(_, _) and @source() == @target() { return :same_row }
+  match self {
+    :scale(_, factor) | :add(_, _, factor) if factor.is_zero() => :zero_factor
+    else => none
+  }
+}
+
+// The row that the move reads from.
+pub fn Move.source(self) -> Size {
+  match self {
+    :swap(row, _) | :scale(row, _) | :add(row, _, _) => row
+  }
+}
+
+// The row that the move writes to. A swap writes to its source as well.
+pub fn Move.target(self) -> Size {
+  match self {
+    :swap(_, row) | :scale(row, _) | :add(_, row, _) => row
+  }
+}

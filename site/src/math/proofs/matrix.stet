@@ -1,0 +1,137 @@
+// Why a legal move keeps a matrix's solutions.
+part of matrix
+
+// A move does to the rows' totals just what it does to their entries.
+pub proof fn totals_follow_move(
+  before: Matrix,
+  move: Move,
+  after: Matrix,
+  row: Int,
+  values: [Rational],
+  count: Int,
+) {
+  require is_move(before, move, after)
+  require 0 <= row < before.height(), 0 <= count <= before.width, count <= values.size
+  claim after.total(row, values, count) == match move {
+    :swap(first, second) if row == first => before.total(second, values, count)
+    :swap(first, second) if row == second => before.total(first, values, count)
+    :scale(target, factor) if row == target =>
+      factor.value().times(before.total(row, values, count))
+    :add(source, target, factor) if row == target => before.total(row, values, count)
+      .plus(factor.value().times(before.total(source, values, count)))
+    else => before.total(row, values, count)
+  }
+
+  multiple = multiple_of(move)
+  if count == 0 {
+    laws.zero_and_one(multiple)
+    laws.zero_and_one(whole(0))
+  } else {
+    (last, source) = (count - 1, move.source())
+    totals_follow_move(before, move, after, row, values, last)
+    (sum, entry) = (before.total(source, values, last), before.at(source, last))
+    term_scales(multiple, sum, entry, values[last])
+    terms_add(
+      before.total(row, values, last),
+      before.at(row, last),
+      multiple.times(sum),
+      multiple.times(entry),
+      values[last],
+    )
+  }
+}
+
+spec fn multiple_of(move: Move) -> Rational {
+  match move {
+    :swap(_, _) => whole(1)
+    :scale(_, factor) | :add(_, _, factor) => factor.value()
+  }
+}
+
+// k (s + a x) = k s + (k a) x
+proof fn term_scales(k: Rational, s: Rational, a: Rational, x: Rational) {
+  claim k.times(s.plus(a.times(x))) == k.times(s).plus(k.times(a).times(x))
+
+  laws.distributive(k, s, a.times(x))
+  laws.times_is_associative(k, a, x)
+}
+
+// (s + a x) + (t + b x) = (s + t) + (a + b) x
+proof fn terms_add(s: Rational, a: Rational, t: Rational, b: Rational, x: Rational) {
+  claim s.plus(a.times(x)).plus(t.plus(b.times(x))) == s.plus(t).plus(a.plus(b).times(x))
+
+  (ax, bx) = (a.times(x), b.times(x))
+  prove a.plus(b).times(x) == ax.plus(bx) by {
+    laws.distributive(x, a, b)
+    laws.commutative(x, a.plus(b))
+    laws.commutative(x, a)
+    laws.commutative(x, b)
+  }
+
+  laws.plus_is_associative(s.plus(ax), t, bx)
+  laws.plus_is_associative(s, ax, t)
+  laws.commutative(ax, t)
+  laws.plus_is_associative(s, t, ax)
+  laws.plus_is_associative(s.plus(t), ax, bx)
+}
+
+proof fn move_gives_equivalent(before: Matrix, move: Move, after: Matrix) {
+  require is_move(before, move, after)
+  claim are_equivalent(before, after)
+
+  prove every values: List<Rational> {
+    before.sends_to_zero(values) == after.sends_to_zero(values)
+  } by {
+    move_keeps_null_space(before, move, after, values)
+  }
+}
+
+proof fn move_keeps_null_space(before: Matrix, move: Move, after: Matrix, values: [Rational]) {
+  require is_move(before, move, after)
+  claim before.sends_to_zero(values) == after.sends_to_zero(values)
+
+  width = before.width
+  if values.size != width { return }
+  totals_follow_move(before, move, after, move.source(), values, width)
+  totals_follow_move(before, move, after, move.target(), values, width)
+  prove every row in 0..before.height() {
+    if row != move.source() and row != move.target() {
+      after.total(row, values, width) == before.total(row, values, width)
+    }
+  } by {
+    totals_follow_move(before, move, after, row, values, width)
+  }
+
+  // This is where a factor of zero would break the proof.
+  laws.zero_product(multiple_of(move), before.total(move.source(), values, width))
+  laws.zero_and_one(before.total(move.target(), values, width))
+}
+
+pub proof fn later_values_are_ignored(
+  matrix: Matrix,
+  row: Int,
+  a: [Rational],
+  b: [Rational],
+  count: Int,
+) {
+  require 0 <= row < matrix.height(), 0 <= count <= matrix.width, count <= a.size, count <= b.size
+  require every i in 0..count { a[i] == b[i] }
+  claim matrix.total(row, a, count) == matrix.total(row, b, count)
+
+  if count > 0 { later_values_are_ignored(matrix, row, a, b, count - 1) }
+}
+
+// Giving the last column the value -1 moves each right-hand side over to the left.
+proof fn solution_is_sent_to_zero(matrix: Matrix, values: [Rational]) {
+  claim matrix.is_solved_by(values) == matrix.sends_to_zero(values + [whole(-1)])
+
+  (last, extended) = (matrix.unknowns(), values + [whole(-1)])
+  if values.size != last { return }
+  prove every row in 0..matrix.height() {
+    (matrix.total(row, extended, matrix.width) == whole(0))
+      == (matrix.total(row, values, last) == matrix.at(row, last))
+  } by {
+    later_values_are_ignored(matrix, row, values, extended, last)
+    laws.zero_difference(matrix.total(row, values, last), matrix.at(row, last))
+  }
+}
