@@ -1,3 +1,4 @@
+import ./fraction { Fraction }
 import ./matrix { Matrix }
 import ./numerals
 
@@ -9,4 +10,14 @@ pub fn matrix_of(text: Str) -> Matrix {
 
 pub fn text_of(matrix: Matrix) -> Text {
   matrix.rows.map(row => row.map(entry => "{entry}").join(" ")).join("; ")
+}
+
+// Generated entries are small, so that zeros and dependent rows are common.
+pub type Small = Int where -2 <= it <= 3
+pub type Side = Int where 1 <= it <= 4
+pub data Sample { height: Side, unknowns: Side, entries: [[Small; 5]; 4] }
+
+pub fn Sample.matrix(self) -> Matrix {
+  width = @unknowns + 1
+  Matrix { width, rows: @entries[..@height].map(row => row[..width].map(entry => Fraction(entry))) }
 }

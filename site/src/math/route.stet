@@ -1,0 +1,58 @@
+// A route is a run of legal moves, with the matrix before and after each of them.
+import ./echelon { is_reduced }
+import ./matrix { Matrix, are_equivalent, is_move }
+import ./move { Move }
+
+// The entry that's being used to clear its column.
+pub data Pivot { row: Size, column: Size }
+
+pub type Author = student | method(Pivot)
+pub data Step { move: Move, author: Author }
+
+pub type Route { pub readonly matrices: List<Matrix>, pub readonly steps: List<Step> }
+  claim @matrices.size == @steps.size + 1
+  claim every i in 0..@steps.size { is_move(@matrices[i], @steps[i].move, @matrices[i + 1]) }
+  claim every i in 0..@matrices.size { are_equivalent(@matrices[0], @matrices[i]) }
+
+pub fn Route.new(start: Matrix) -> Route {
+  claim result.matrices == [start]
+
+  Route { matrices: [start], steps: [] }
+}
+
+pub fn Route.start(self) -> read Matrix { @matrices[0] }
+
+pub fn Route.end(self) -> read Matrix { @matrices[@steps.size] }
+
+pub fn Route.push(edit self, move: Move, author: Author) {
+  proved require move.is_legal(@end().height())
+  claim @steps == old @steps + [Step { move, author }]
+  claim is_move(old @end(), move, @end())
+  claim @continues(old self)
+
+  next = @end().after(move)
+  @matrices.push(next)
+  @steps.push(Step { move, author })
+}
+
+// The route's first `count` steps.
+pub fn Route.up_to(self, count: Size) -> Route {
+  require count <= @steps.size
+  claim result.steps.size == count and @continues(result)
+
+  Route { matrices: @matrices[..count + 1], steps: @steps[..count] }
+}
+
+pub spec fn Route.continues(self, earlier: Route) -> Bool {
+  earlier.steps.size <= @steps.size
+    and (every i in 0..earlier.steps.size { @steps[i] == earlier.steps[i] })
+    and every i in 0..earlier.matrices.size { @matrices[i] == earlier.matrices[i] }
+}
+
+// This holds whoever chose the moves.
+pub proof fn every_route_ends_at_the_same_matrix(a: Route, b: Route) {
+  require a.start() == b.start(), is_reduced(a.end()), is_reduced(b.end())
+  claim a.end() == b.end()
+
+  echelon.reduced_form_is_unique(a.end(), b.end())
+}
