@@ -115,3 +115,7 @@ fn divide(a: Integer, b: Integer) -> big.Division {
   )
   division
 }
+
+pub spec fn values_of(fractions: [Fraction]) -> List<Rational> {
+  fractions.map(fraction => fraction.value())
+}

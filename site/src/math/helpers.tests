@@ -1,6 +1,8 @@
 import ./fraction { Fraction }
 import ./matrix { Matrix }
+import ./method { finish }
 import ./numerals
+import ./route { Route }
 
 // Reads a matrix such as "1 2 3; 4 5/2 6".
 pub fn matrix_of(text: Str) -> Matrix {
@@ -10,6 +12,12 @@ pub fn matrix_of(text: Str) -> Matrix {
 
 pub fn text_of(matrix: Matrix) -> Text {
   matrix.rows.map(row => row.map(entry => "{entry}").join(" ")).join("; ")
+}
+
+pub fn finished(start: Matrix) -> Route {
+  var worked = Route(start)
+  finish(edit worked)
+  worked
 }
 
 // Generated entries are small, so that zeros and dependent rows are common.

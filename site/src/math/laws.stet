@@ -96,3 +96,13 @@ pub proof fn zero_difference(a: Rational, b: Rational) {
     lowest_terms_are_unique(a.plus(b.times(whole(-1))), whole(0), 0, a.bottom * b.bottom)
   }
 }
+
+pub proof fn plus_cancels(a: Rational, b: Rational, c: Rational) {
+  claim (a.plus(c) == b.plus(c)) == (a == b)
+
+  zero_difference(c, c)
+  plus_is_associative(a, c, c.times(whole(-1)))
+  plus_is_associative(b, c, c.times(whole(-1)))
+  zero_and_one(a)
+  zero_and_one(b)
+}

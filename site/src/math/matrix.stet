@@ -9,7 +9,7 @@ part proofs/matrix
 pub type Row = List<Fraction>
 
 pub data Matrix { width: Size, rows: List<Row> }
-  where width > 0 and every row in rows { row.size == width }
+  where width > 0 and rows.size > 0 and every row in rows { row.size == width }
 
 pub fn Matrix.height(self) -> Size { @rows.size }
 

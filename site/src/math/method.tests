@@ -1,11 +1,5 @@
 import ./fraction { Fraction }
-import ./helpers { Sample, matrix_of, text_of }
-
-fn finished(start: Matrix) -> Route {
-  var worked = Route(start)
-  finish(edit worked)
-  worked
-}
+import ./helpers { Sample, finished, matrix_of, text_of }
 
 fn reduced(text: Str) -> Text { text_of(finished(matrix_of(text)).end()) }
 
