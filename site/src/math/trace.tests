@@ -1,0 +1,8 @@
+import ./helpers { finished, matrix_of, text_of }
+
+test "reducing a square system leaves its inverse as the recipes" {
+  worked = finished(matrix_of("3 1 5; 1 1 3"))
+  expect text_of(recipes(worked, 0)) == "1 0; 0 1"
+  expect text_of(recipes(worked, 2)) == "0 1; 1 -3"
+  expect text_of(recipes(worked, 4)) == "1/2 -1/2; -1/2 3/2"
+}
