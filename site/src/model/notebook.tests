@@ -1,0 +1,57 @@
+import ../math/fraction { Fraction }
+import ../math/helpers { matrix_of, text_of }
+import ../math/move { Refusal }
+
+// The method takes four steps on this.
+fn fresh() -> Notebook { Notebook(matrix_of("3 1 5; 1 1 3")) }
+
+test "rewinding keeps what was written, and stops at the ends" {
+  var book = fresh()
+  book.go_to(0, 99)
+  expect book.position == 4 and text_of(book.matrix()) == "1 0 1; 0 1 2"
+  book.go_to(0, -1)
+  expect book.position == 0 and book.attempts[0].written == 4
+}
+
+test "moves made one after another share a route, even with the method's steps between" {
+  var book = fresh()
+  book.play(:add(1, 0, Fraction(-1)))
+  book.go_to(1, 2)
+  book.play(:scale(0, Fraction(5)))
+  expect book.attempts.size == 2 and book.position == 3
+  expect text_of(book.matrix()) == "5 5 15; 2 0 2"
+}
+
+test "a different move after a rewind starts a new route, but the same move doesn't" {
+  var book = fresh()
+  for factor in [2, 3, 2] {
+    book.go_to(book.chosen, 0)
+    book.play(:scale(0, Fraction(factor)))
+  }
+
+  expect book.attempts.size == 3 and book.chosen == 1
+}
+
+test "a move after the end is undone by the method" {
+  var book = fresh()
+  book.go_to(0, 4)
+  book.play(:swap(0, 1))
+  expect book.length() == 6 and book.attempts[0].route.steps.size == 4
+}
+
+test "multiplying a row by zero is refused" {
+  var book = fresh()
+  expect book.play(:scale(0, Fraction(0))) fails Refusal.zero_factor
+  expect book == fresh()
+}
+
+test "erasing another route keeps the place, and erasing this one goes back to the start" {
+  var book = fresh()
+  book.play(:scale(0, Fraction(2)))
+  book.go_to(1, 0)
+  book.play(:scale(0, Fraction(3)))
+  book.erase(1)
+  expect book.chosen == 1 and text_of(book.matrix()) == "9 3 15; 1 1 3"
+  book.erase(1)
+  expect book == fresh()
+}
