@@ -1,0 +1,17 @@
+import ../math/helpers { matrix_of }
+import ../math/numerals { parse }
+
+fn written(row: Str) -> Text { equation_text(matrix_of(row).rows[0]) }
+
+test written {
+  "2 1 -1 8"     => "2x + y − z = 8"
+  "0 -1 1/2 -1"  => "−y + (1/2)z = −1"
+  "0 0 3/4"      => "0 = 3/4"
+  "1 0 0 0 -7 0" => "x₁ − 7x₅ = 0"
+}
+
+expect sum_text(terms([parse("1"), parse("-1")], ["", "z"])) == "1 − z"
+
+expect move_text(:swap(0, 2)) == "R₁ ↔ R₃"
+expect move_text(:scale(1, parse("-1/2"))) == "R₂ ← −(1/2)R₂"
+expect move_text(:add(0, 1, parse("-3"))) == "R₂ ← R₂ − 3R₁"
