@@ -35,6 +35,16 @@ pub fn recipes(route: Route, count: Size) -> Matrix {
   weights
 }
 
+// Where each row stood at the start, before the swaps in the first `count` steps.
+pub fn origins(route: Route, count: Size) -> List<Int> {
+  var order = List<Int>.filled_by(route.start().height(), row => row)
+  for step in route.steps[..count] {
+    if step.move is :swap(first, second) { order.swap(first, second) }
+  }
+
+  order
+}
+
 fn identity(size: Size) -> Matrix {
   proved require size > 0
   claim result.width == size and is_identity(result)

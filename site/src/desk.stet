@@ -1,0 +1,65 @@
+// The page's state, and everything that can be done to it.
+import ./math/matrix { Matrix }
+import ./math/move { Move }
+import ./math/trace
+import ./model/examples { Example }
+import ./model/notebook { Notebook }
+
+const time_per_step = 1800ms
+
+pub var book = Notebook(Example.three_planes.system())
+pub var is_playing = false
+
+// The move to animate. There's none after a jump or a rewind.
+pub var just_made: Move? = none
+
+pub live matrix = @book.matrix()
+pub live origins = trace.origins(@book.route(), @book.position)
+
+pub fn open(system: Matrix) {
+  interrupt()
+  @book = Notebook(system)
+}
+
+pub fn go_to(attempt: Size, position: Int) {
+  interrupt()
+  @book.go_to(attempt, position)
+}
+
+pub fn rewind_to(position: Int) { go_to(@book.chosen, position) }
+
+pub fn finish() { go_to(@book.chosen, @book.length()) }
+
+pub fn step_forward() {
+  interrupt()
+  advance()
+}
+
+// Playing from the end starts again from the beginning.
+pub fn toggle_playing() {
+  was_playing = @is_playing
+  interrupt()
+  if was_playing { return }
+  if @book.is_at_end() { rewind_to(0) } else { advance() }
+  @is_playing = not @book.is_at_end()
+}
+
+task play_on {
+  run while @is_playing
+
+  loop {
+    await sleep(time_per_step)
+    advance()
+    @is_playing = not @book.is_at_end()
+  }
+}
+
+fn advance() {
+  @just_made = @book.next_step()?.move
+  @book.go_to(@book.chosen, @book.position + 1)
+}
+
+fn interrupt() {
+  @is_playing = false
+  @just_made = none
+}

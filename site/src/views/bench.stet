@@ -1,0 +1,76 @@
+// The workbench has the controls, the matrix, and what happens to it next.
+import icons { Icon }
+import ../desk
+import ../math/route { Step }
+import ../model/commentary { describe, reason, working }
+import ./rows { Rows }
+import ./symbols { MoveFormula, Working }
+
+pub view Bench() {
+  <section id="bench" class="sheet bench" aria-label="Workbench">
+    <header>
+      <h2 role="status">"Step {desk.book.position} of {desk.book.length()}"</h2>
+      <Controls/>
+    </header>
+    <Rows/>
+    if desk.book.next_step() is some(step) { <NextMove step={step}/> }
+  </section>
+}
+
+view Controls() {
+  live is_at_start = desk.book.position == 0
+
+  <div class="controls">
+    <button
+      class="ghost icon"
+      aria-label="Rewind to the start"
+      disabled={@is_at_start}
+      on.click={desk.rewind_to(0)}
+    >
+      <Icon name={icons.skip_back}/>
+    </button>
+    <button class="ghost" disabled={@is_at_start} on.click={desk.rewind_to(desk.book.position - 1)}>
+      <Icon name={icons.chevron_left}/>"Back"
+    </button>
+    <button
+      class="primary play"
+      disabled={desk.book.length() == 0}
+      on.click={desk.toggle_playing()}
+    >
+      if desk.is_playing {
+        <Icon name={icons.pause}/>"Pause"
+      } else if desk.book.is_at_end() {
+        <Icon name={icons.rotate_ccw}/>"Replay"
+      } else {
+        <Icon name={icons.play}/>"Play"
+      }
+    </button>
+    <button class="ghost" disabled={desk.book.is_at_end()} on.click={desk.step_forward()}>
+      "Next"<Icon name={icons.chevron_right}/>
+    </button>
+    <button
+      class="ghost icon"
+      aria-label="Finish from here"
+      disabled={desk.book.is_at_end()}
+      on.click={desk.finish()}
+    >
+      <Icon name={icons.skip_forward}/>
+    </button>
+  </div>
+}
+
+view NextMove(step: Step) {
+  <div class="panel next">
+    <div class="prose">
+      <h3 class="eyebrow" class.yours={step.author == :student}>
+        if step.author == :student { "Your next move" } else { "The method’s next move" }
+      </h3>
+      <MoveFormula move={step.move}/>
+      <p class="why">
+        {describe(step.move)}
+        if step.author is :method(pivot) { " {reason(desk.matrix, step.move, pivot)}" }
+      </p>
+    </div>
+    <Working lines={working(desk.matrix, step.move)}/>
+  </div>
+}

@@ -1,0 +1,65 @@
+// Typesets numbers, sums and equations.
+import ../math/fraction { Fraction }
+import ../math/move { Move }
+import ../model/commentary { Line }
+import ../model/notation { Term, aligned_terms, formula_of, unknown_names }
+
+pub view Number(number: Fraction) {
+  if number.is_negative() { "−" }
+  if number.is_whole() {
+    "{number.top.abs()}"
+  } else {
+    <span class="fraction">
+      <span>"{number.top.abs()}"</span>
+      <span class="sr-only">"/"</span>
+      <span>"{number.bottom}"</span>
+    </span>
+  }
+}
+
+view SignedTerm(term: Term) {
+  if term.is_first { {term.sign} } else { " {term.sign} " }
+  if term.magnitude is some(number) { <Number number={number}/> }
+  <i>{term.name}</i>
+}
+
+pub view Sum(terms: [Term]) {
+  for i, term in terms key i { <SignedTerm term={term}/> }
+}
+
+pub view MoveFormula(move: Move) {
+  formula = formula_of(move)
+
+  <p class="formula math"><i>{formula.row}</i> " {formula.arrow} " <Sum terms={formula.sum}/></p>
+}
+
+// This goes in a grid, whose columns line its terms up with those of the equations around it.
+pub view Equation(row: [Fraction]) {
+  last = row.size - 1
+
+  <span class="equation math" style.grid-column="span {last + 2}">
+    for i, place in aligned_terms(row, unknown_names(last)) key i {
+      <span>
+        if place is some(term) { <SignedTerm term={term}/> }
+      </span>
+    }
+    <span>" = "</span>
+    <span><Number number={row[last]}/></span>
+  </span>
+}
+
+// Equations stacked like a sum on paper, with a rule above the result.
+pub view Working(lines: [Line]) {
+  first = lines.first() else return
+
+  <div class="scroller">
+    <div class="working" style.--width={first.row.size}>
+      for i, line in lines key i {
+        <div class="line" class.result={line.is_result}>
+          <span class="label math"><Sum terms={line.label}/></span>
+          <Equation row={line.row}/>
+        </div>
+      }
+    </div>
+  </div>
+}

@@ -1,0 +1,53 @@
+.tableau {
+  display: grid;
+  grid-template-columns: auto repeat(var(--width), auto) repeat(var(--width), auto) auto;
+  width: max-content;
+  margin-inline: var(--tableau-margin, 0);
+}
+.tableau-row {
+  display: grid;
+  grid-column: 1 / -1;
+  grid-template-columns: subgrid;
+  align-items: center;
+  height: 2.4em;
+  padding-inline: 0.3em 0.6em;
+  border-radius: 0.4em;
+}
+.contradiction { color: var(--destructive); }
+
+/* Each row draws its own piece of the two brackets. */
+.entries {
+  position: relative;
+  display: grid;
+  grid-template-columns: subgrid;
+  align-self: stretch;
+  margin-inline: 0.5em var(--gutter, 1.5em);
+  padding-inline: 0.2em;
+}
+.entries::before, .entries::after {
+  content: "";
+  position: absolute;
+  inset-block: 0;
+  width: 0.35em;
+  border: 0 solid var(--foreground);
+}
+.entries::before { left: 0; border-left-width: 2px; }
+.entries::after { right: 0; border-right-width: 2px; }
+.tableau-row:first-child .entries::before,
+.tableau-row:first-child .entries::after { border-top-width: 2px; }
+.tableau-row:last-child .entries::before,
+.tableau-row:last-child .entries::after { border-bottom-width: 2px; }
+
+.entry { display: grid; place-items: center; min-width: var(--cell, 2.6em); white-space: nowrap; }
+.entry:last-child { border-left: 1px solid var(--input); }
+.entry > span {
+  min-width: 1.9em;
+  padding-inline: 0.25em;
+  border: 2px solid transparent;
+  border-radius: 1em;
+  line-height: 1.72;
+  text-align: center;
+}
+.zero { color: var(--muted-foreground); }
+.pivot > span { border-color: var(--highlight-edge); background: var(--highlight); }
+.cleared > span { border: 2px dashed var(--highlight-edge); }

@@ -1,0 +1,57 @@
+// A matrix, with each row beside the equation that it stands for.
+import ../math/matrix { Matrix }
+import ../math/outcome { is_contradiction }
+import ../math/route { Pivot, Step }
+import ./symbols { Equation, Number }
+
+// The entries that a step of the method is about.
+pub data Marks { pivot: Pivot? = none, cleared: Pivot? = none }
+
+pub fn marks_after(step: Step?) -> Marks {
+  some(Step { move, author: :method(pivot) }) = step else return Marks {}
+  if move is :add(_, row, _) {
+    Marks { pivot, cleared: Pivot { ..pivot, row } }
+  } else {
+    Marks { pivot }
+  }
+}
+
+// Before a swap, the pivot is still in the row that it will come up from.
+pub fn marks_before(step: Step?) -> Marks {
+  some(Step { move: :swap(_, row), author: :method(pivot) }) = step else return marks_after(step)
+  Marks { pivot: Pivot { ..pivot, row } }
+}
+
+pub view Tableau(matrix: Matrix, children: view()) {
+  <div class="scroller">
+    <div class="tableau" style.--width={matrix.width}>children()</div>
+  </div>
+}
+
+// A row keeps the color of its `origin` when it's swapped. The children are its label.
+pub view TableauRow(
+  matrix: Matrix,
+  row: Size,
+  origin: Int,
+  marks: Marks,
+  children: view(),
+  ...div,
+) {
+  <div class="tableau-row ink-{origin}" class.contradiction={is_contradiction(matrix, row)} ...>
+    children()
+    <span class="entries math" style.grid-column="span {matrix.width}">
+      for column, entry in matrix.rows[row] key column {
+        here = Pivot { row, column }
+        <span
+          class="entry"
+          class.zero={entry.is_zero()}
+          class.pivot={marks.pivot == here}
+          class.cleared={marks.cleared == here}
+        >
+          <span><Number number={entry}/></span>
+        </span>
+      }
+    </span>
+    <Equation row={matrix.rows[row]}/>
+  </div>
+}
