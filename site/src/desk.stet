@@ -2,6 +2,7 @@
 import ./math/matrix { Matrix }
 import ./math/move { Move }
 import ./math/trace
+import ./model/answer { solution_with }
 import ./model/examples { Example }
 import ./model/notebook { Notebook }
 
@@ -13,13 +14,22 @@ pub var is_playing = false
 // The move to animate. There's none after a jump or a rewind.
 pub var just_made: Move? = none
 
+// The values that are being tried for a family's free variables, by column.
+pub var free_values = Map<Int, Int>()
+
+pub live system = @book.system()
+pub live outcome = @book.outcome()
+pub live solution = solution_with(@outcome, @free_values)
 pub live matrix = @book.matrix()
 pub live origins = trace.origins(@book.route(), @book.position)
 
-pub fn open(system: Matrix) {
+pub fn open(start: Matrix) {
   interrupt()
-  @book = Notebook(system)
+  @book = Notebook(start)
+  @free_values = Map()
 }
+
+pub fn set_free_value(column: Size, value: Int) { @free_values[column] = value }
 
 pub fn go_to(attempt: Size, position: Int) {
   interrupt()

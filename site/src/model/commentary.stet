@@ -52,7 +52,7 @@ pub fn working(before: Matrix, move: Move) -> List<Line> {
   }
 }
 
-fn multiple(before: Matrix, row: Size, factor: Fraction) -> Line {
+pub fn multiple(before: Matrix, row: Size, factor: Fraction) -> Line {
   Line {
     label: terms([factor], [row_name(row)]),
     row: scaled(before.rows[row], factor),

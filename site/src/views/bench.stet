@@ -1,8 +1,11 @@
 // The workbench has the controls, the matrix, and what happens to it next.
 import icons { Icon }
 import ../desk
+import ../math/outcome { contradiction_in }
 import ../math/route { Step }
 import ../model/commentary { describe, reason, working }
+import ../model/notation { equation_text }
+import ./result { Result }
 import ./rows { Rows }
 import ./symbols { MoveFormula, Working }
 
@@ -13,7 +16,7 @@ pub view Bench() {
       <Controls/>
     </header>
     <Rows/>
-    if desk.book.next_step() is some(step) { <NextMove step={step}/> }
+    if desk.book.next_step() is some(step) { <NextMove step={step}/> } else { <Result/> }
   </section>
 }
 
@@ -70,6 +73,12 @@ view NextMove(step: Step) {
         {describe(step.move)}
         if step.author is :method(pivot) { " {reason(desk.matrix, step.move, pivot)}" }
       </p>
+      if contradiction_in(desk.matrix) is some(row) {
+        <p class="danger">
+          "Row {row + 1} says {equation_text(desk.matrix.rows[row])}, so there’s no solution. "
+          "The moves that are left only tidy up."
+        </p>
+      }
     </div>
     <Working lines={working(desk.matrix, step.move)}/>
   </div>

@@ -1,0 +1,62 @@
+// Sets out an outcome so that a student can check it by hand.
+import ../math/fraction { Fraction }
+import ../math/matrix { Matrix, scaled }
+import ../math/outcome { Direction, Outcome, contradiction_in }
+import ../math/route { Route }
+import ../math/trace { recipes }
+import ./commentary { Line }
+import ./notation { Term, number_text, row_name, sum_text, terms, unknown_names }
+
+// An unknown in terms of the free variables, such as "1 − 2z".
+pub fn expression_for(unknown: Size, point: [Fraction], directions: [Direction]) -> List<Term> {
+  names = unknown_names(point.size)
+  var coefficients: List<Fraction> = [point[unknown]], free_names: List<Text> = [""]
+  for direction in directions {
+    coefficients.push(direction.changes[unknown])
+    free_names.push(names[direction.free])
+  }
+
+  terms(coefficients, free_names)
+}
+
+// The solution that has these values for the free variables, by column. Any that's left out is 0.
+pub fn solution_with(outcome: Outcome, free_values: Map<Int, Int>) -> List<Fraction>? {
+  if outcome is :single(point) { return point }
+  :family(base, directions) = outcome else return none
+  var solution = base
+  for direction in directions {
+    amount = Fraction(free_values.get(direction.free) else 0)
+    for i, change in direction.changes { solution[i] = solution[i].plus(amount.times(change)) }
+  }
+
+  solution
+}
+
+// Puts the values into each equation, as in "2(1) + (3) = 5". The totals are worked out afresh.
+pub fn substitutions(system: Matrix, values: [Fraction]) -> List<Text> {
+  bracketed: List<Text> = values.map(value => "({number_text(value)})")
+  system.rows.map(row => {
+    var total = Fraction(0)
+    for i, value in values { total = total.plus(row[i].times(value)) }
+    "{sum_text(terms(row, bracketed))} = {number_text(total)}"
+  })
+}
+
+// After `step` moves, `row` says that 0 equals `constant`. The lines add it up from original rows.
+pub data Contradiction { step: Size, row: Size, constant: Fraction, lines: List<Line> }
+
+// The first is the one to show, since the moves after it only bring in fractions.
+pub fn first_contradiction(route: Route) -> Contradiction? {
+  step = try route.matrices.find_where(matrix => contradiction_in(matrix) is not none)
+  row = try contradiction_in(route.matrices[step])
+  impossible = route.matrices[step].rows[row]
+  var lines = List<Line>()
+  for original, weight in recipes(route, step).rows[row] {
+    if not weight.is_zero() {
+      lines.push(commentary.multiple(route.start(), original, weight))
+    }
+  }
+
+  lines.push(Line { label: terms([Fraction(1)], ["total"]), row: impossible, is_result: true })
+  Contradiction { step, row, constant: impossible[impossible.size - 1], lines }
+}

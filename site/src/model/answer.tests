@@ -1,0 +1,35 @@
+import ../math/helpers { Sample, Small, finished, matrix_of }
+import ../math/outcome { outcome_of }
+import ./notation { equation_text }
+
+test "any values for the free variables solve the original system" (
+  sample: Sample,
+  chosen: [Small; 4],
+) {
+  system = sample.matrix()
+  var free_values = Map<Int, Int>()
+  for column, value in chosen { free_values[column] = value }
+  values = solution_with(outcome_of(finished(system)), free_values) else return
+  for i, line in substitutions(system, values) {
+    expect line.ends_with(" = {number_text(system.rows[i][system.unknowns()])}")
+  }
+}
+
+test "just the impossible systems have a trace, and its lines add up" (sample: Sample) {
+  worked = finished(sample.matrix())
+  found = first_contradiction(worked)
+  expect (found is not none) == (outcome_of(worked) == :impossible)
+  lines = (found else return).lines
+  for column, expected in lines[lines.size - 1].row {
+    var total = Fraction(0)
+    for line in lines[..lines.size - 1] { total = total.plus(line.row[column]) }
+    expect total == expected
+  }
+}
+
+test "a trace names the rows as they were entered, and leaves out the innocent" {
+  found = try first_contradiction(finished(matrix_of("2 2 5; 0 1 7; 1 1 1")))
+  expect (found.step, found.row, found.constant) == (2, 2, Fraction(3))
+  expect found.lines.map(line => "{sum_text(line.label)}: {equation_text(line.row)}")
+    == ["R₁: 2x + 2y = 5", "−2R₃: −2x − 2y = −2", "total: 0 = 3"]
+}

@@ -1,0 +1,107 @@
+// What the reduced matrix says about the system.
+import ../desk
+import ../math/fraction { Fraction }
+import ../math/outcome { Direction }
+import ../model/answer { expression_for, first_contradiction, substitutions }
+import ../model/notation { number_text, unknown_names }
+import ./symbols { Number, Sum, Working }
+
+live names = unknown_names(desk.system.unknowns())
+
+pub view Result() {
+  <div class="panel outcome">
+    match desk.outcome {
+      :single(_) => <Single/>
+      :family(point, directions) => <Family point={point} directions={directions}/>
+      :impossible => <Impossible/>
+    }
+  </div>
+}
+
+view Single() {
+  <div class="prose">
+    <h3 class="eyebrow solved">"One solution"</h3>
+    <p class="answer math"><Point/></p>
+    <p class="why">"Every unknown has a pivot, so each has just one possible value."</p>
+  </div>
+  <div class="check"><Check/></div>
+}
+
+view Family(point: [Fraction], directions: [Direction]) {
+  <div class="prose">
+    <h3 class="eyebrow solved">"A family of solutions"</h3>
+    <ul class="answer math">
+      for unknown, name in @names key unknown {
+        <li>
+          <i>{name}</i>
+          if directions.any(direction => direction.free == unknown) {
+            " is free"
+          } else {
+            " = " <Sum terms={expression_for(unknown, point, directions)}/>
+          }
+        </li>
+      }
+    </ul>
+    <p class="why">
+      "An unknown with no pivot can be any number, and each choice gives a solution. Try some."
+    </p>
+    for direction in directions key direction.free { <FreeVariable column={direction.free}/> }
+  </div>
+  <div class="check">
+    <p class="member math"><Point/></p>
+    <Check/>
+  </div>
+}
+
+view FreeVariable(column: Size) {
+  live chosen = desk.free_values.get(column) else 0
+
+  <div class="free">
+    <input
+      type="range"
+      aria-label="Value of {@names[column]}"
+      min="-3"
+      max="3"
+      value={@chosen}
+      on.input={desk.set_free_value(column, value)}
+    />
+    <span class="math"><i>{@names[column]}</i> " = " <Number number={Fraction(@chosen)}/></span>
+  </div>
+}
+
+view Point() {
+  values = desk.solution else return
+
+  "(" <i>{@names.join(", ")}</i> ") = ("
+  for i, number in values key i {
+    if i > 0 { ", " }
+    <Number number={number}/>
+  }
+  ")"
+}
+
+view Check() {
+  values = desk.solution else return
+
+  <p class="why">"Put back in the original equations:"</p>
+  <ul class="substitutions math">
+    for i, line in substitutions(desk.system, values) key i { <li>{line}</li> }
+  </ul>
+}
+
+view Impossible() {
+  found = first_contradiction(desk.book.route()) else return
+
+  <div class="prose">
+    <h3 class="eyebrow impossible">"No solution"</h3>
+    <p class="answer math">"0 = " <Number number={found.constant}/></p>
+    <p class="why">
+      if found.step == 0 {
+        "Row {found.row + 1} said this as it was entered, and no values can make it true."
+      } else {
+        "Row {found.row + 1} came to say this at step {found.step}. It’s the total of these multiples of the original rows, so any solution of those would make 0 equal {number_text(found.constant)}."
+      }
+    </p>
+  </div>
+  if found.step > 0 { <Working lines={found.lines}/> }
+}
