@@ -21,7 +21,7 @@ view Examples() {
   <div class="examples" role="group" aria-label="Examples">
     for example in Example.all {
       <button
-        class="small"
+        class="small pill"
         aria-pressed={example.system() == desk.book.system()}
         on.click={desk.open(example.system())}
       >

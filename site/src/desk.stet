@@ -3,6 +3,7 @@ import ./math/matrix { Matrix }
 import ./math/move { Move }
 import ./math/trace
 import ./model/answer { solution_with }
+import ./model/draft { Draft, Kind }
 import ./model/examples { Example }
 import ./model/notebook { Notebook }
 
@@ -10,6 +11,7 @@ const time_per_step = 1800ms
 
 pub var book = Notebook(Example.three_planes.system())
 pub var is_playing = false
+pub var draft: Draft? = none
 
 // The move to animate. There's none after a jump or a rewind.
 pub var just_made: Move? = none
@@ -69,7 +71,34 @@ fn advance() {
   @book.go_to(@book.chosen, @book.position + 1)
 }
 
-fn interrupt() {
+pub fn propose(kind: Kind, source: Size, target: Size) {
+  interrupt()
+  @draft = Draft(@matrix, kind, source, target)
+  Window.focus("make-move")
+}
+
+pub fn take_over() {
+  if @matrix.height() == 1 { propose(:scale, 0, 0) } else { propose(:add, 0, 1) }
+}
+
+pub fn choose_rows(source: Size, target: Size) {
+  @draft = @draft?.with_rows(@matrix, source, target)
+}
+
+pub fn set_factor(text: Str) {
+  if edit @draft is some(unfinished) { unfinished.factor = text }
+}
+
+pub fn play_draft() {
+  some(:legal(move)) = @draft?.verdict(@matrix) else return
+  interrupt()
+  @book.play(move)
+  @just_made = move
+}
+
+// Stops the method, and drops any move that's half made.
+pub fn interrupt() {
+  @draft = none
   @is_playing = false
   @just_made = none
 }

@@ -5,18 +5,25 @@ import ../math/outcome { contradiction_in }
 import ../math/route { Step }
 import ../model/commentary { describe, reason, working }
 import ../model/notation { equation_text }
+import ./composer { Composer }
 import ./result { Result }
 import ./rows { Rows }
 import ./symbols { MoveFormula, Working }
 
 pub view Bench() {
-  <section id="bench" class="sheet bench" aria-label="Workbench">
+  <section id="bench" class="sheet bench" aria-label="Workbench" tabindex="-1">
     <header>
       <h2 role="status">"Step {desk.book.position} of {desk.book.length()}"</h2>
       <Controls/>
     </header>
     <Rows/>
-    if desk.book.next_step() is some(step) { <NextMove step={step}/> } else { <Result/> }
+    if desk.draft is some(draft) {
+      <Composer draft={draft}/>
+    } else if desk.book.next_step() is some(step) {
+      <NextMove step={step}/>
+    } else {
+      <Result/>
+    }
   </section>
 }
 

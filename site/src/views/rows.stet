@@ -1,4 +1,5 @@
 // The matrix that's being worked on.
+import icons { Icon }
 import ../desk
 import ../model/notation { row_name }
 import ./tableau { Tableau, TableauRow, marks_before }
@@ -24,6 +25,11 @@ pub view Rows() {
         </TableauRow>
       }
     </Tableau>
+    <p class="invitation">
+      <button class="small pill" on.click={desk.take_over()}>
+        <Icon name={icons.pencil}/>"Make my own move"
+      </button>
+    </p>
   </div>
 }
 

@@ -1,0 +1,83 @@
+// A move that the student is still putting together.
+import ../math/echelon { lead }
+import ../math/fraction { Fraction }
+import ../math/matrix { Matrix }
+import ../math/move { Move, Refusal }
+import ../math/numerals
+import ./notation { unknown_names }
+
+pub table Kind | label: Str {
+  add          | "Add"
+  scale        | "Multiply"
+  swap         | "Swap"
+}
+
+// Multiplying uses only the target, and swapping has no use for the factor.
+pub data Draft { kind: Kind, source: Size, target: Size, factor: Text }
+
+pub type Verdict = legal(Move) | refused(reason: Text)
+
+// A factor that would get something done.
+pub data Suggestion { key label: Text, factor: Fraction }
+
+// The factor starts as the first suggestion.
+pub fn Draft.new(matrix: Matrix, kind: Kind, source: Size, target: Size) -> Draft {
+  plain = Draft { kind, source, target, factor: if kind == :scale { "2" } else { "1" } }
+  best = plain.suggestions(matrix).first() else return plain
+  Draft { ..plain, factor: "{best.factor}" }
+}
+
+// A factor that the student chose is kept, and one that was only suggested is suggested afresh.
+pub fn Draft.with_rows(self, matrix: Matrix, source: Size, target: Size) -> Draft {
+  is_untouched = self == Draft(matrix, @kind, @source, @target)
+  if is_untouched { Draft(matrix, @kind, source, target) } else { Draft { ..self, source, target } }
+}
+
+pub fn Draft.suggestions(self, matrix: Matrix) -> List<Suggestion> {
+  match @kind {
+    :add => ways_to_clear(matrix.rows[@source], matrix.rows[@target])
+    :scale => match matrix.rows[@target].get(lead(matrix, @target)) {
+      some(first) if not first.is_one() => [
+        Suggestion { label: "Lead with 1", factor: first.reciprocal() },
+      ]
+      else => []
+    }
+    :swap => []
+  }
+}
+
+fn ways_to_clear(source: [Fraction], target: [Fraction]) -> List<Suggestion> {
+  var ways = List<Suggestion>()
+  for column, name in unknown_names(source.size - 1) {
+    if source[column].is_zero() or target[column].is_zero() { continue }
+    factor = target[column].times(source[column].reciprocal()).negated()
+    ways.push(Suggestion { label: "Clear {name}", factor })
+  }
+
+  ways
+}
+
+pub fn Draft.verdict(self, matrix: Matrix) -> Verdict {
+  claim if result is :legal(move) { move.is_legal(matrix.height()) }
+
+  proposed = @move() catch problem { return :refused(problem.message) }
+  match proposed.refusal(matrix.height()) {
+    some(refusal) => :refused(explain(refusal, @kind))
+    none => :legal(proposed)
+  }
+}
+
+fn Draft.move(self) -> Move {
+  match @kind {
+    :add => :add(@source, @target, numerals.parse(@factor))
+    :scale => :scale(@target, numerals.parse(@factor))
+    :swap => :swap(@source, @target)
+  }
+}
+
+table explain(refusal: Refusal, kind: Kind) -> Str {
+  :zero_factor | :scale => "A row can’t be multiplied by zero. That would erase its equation, and nothing could bring it back."
+  :zero_factor | _      => "Adding zero times a row would change nothing."
+  :same_row    | _      => "Choose two different rows."
+  :no_such_row | _      => "There’s no such row."
+}

@@ -1,0 +1,100 @@
+// The form in which a student sets up a move, and sees what it would do.
+import ../desk
+import ../model/commentary { working }
+import ../model/draft { Draft, Kind }
+import ./symbols { Working }
+
+pub view Composer(draft: Draft) {
+  live verdict = draft.verdict(desk.matrix)
+
+  <form class="panel composer" aria-label="Your move" on.submit={desk.play_draft()}>
+    <div class="prose">
+      <div class="phrase">
+        <h3 class="eyebrow yours">"Your move"</h3>
+        <Kinds draft={draft}/>
+      </div>
+      <div class="phrase"><Sentence draft={draft}/></div>
+      <div class="phrase">
+        <button id="make-move" class="yours" disabled={@verdict is :refused(_)}>
+          "Make this move"
+        </button>
+        <button type="button" class="ghost" on.click={desk.interrupt()}>"Cancel"</button>
+      </div>
+    </div>
+    match @verdict {
+      :legal(move) => <Working lines={working(desk.matrix, move)}/>
+      :refused(reason) => <p class="alert danger" role="alert">{reason}</p>
+    }
+  </form>
+}
+
+view Kinds(draft: Draft) {
+  <div class="segmented" role="group" aria-label="Kind of move">
+    for kind in Kind.all {
+      <button
+        type="button"
+        class="small"
+        aria-pressed={kind == draft.kind}
+        on.click={desk.propose(kind, draft.source, draft.target)}
+      >
+        {kind.label}
+      </button>
+    }
+  </div>
+}
+
+view Sentence(draft: Draft) {
+  {draft.kind.label}
+  match draft.kind {
+    :add => {
+      <Factor draft={draft}/> "times" <Source draft={draft}/> "to" <Target draft={draft}/>
+    }
+    :scale => { <Target draft={draft}/> "by" <Factor draft={draft}/> }
+    :swap => { <Source draft={draft}/> "with" <Target draft={draft}/> }
+  }
+  <span class="suggestions">
+    for suggestion in draft.suggestions(desk.matrix) {
+      factor = "{suggestion.factor}"
+      <button
+        type="button"
+        class="small pill"
+        aria-pressed={draft.factor == factor}
+        on.click={desk.set_factor(factor)}
+      >
+        {suggestion.label}
+      </button>
+    }
+  </span>
+}
+
+view Factor(draft: Draft) {
+  <input
+    aria-label="Factor"
+    autocomplete="off"
+    maxlength="40"
+    value={draft.factor}
+    on.input={desk.set_factor(value)}
+  />
+}
+
+view Source(draft: Draft) {
+  <RowChoice
+    label="Row to use"
+    row={draft.source}
+    on.choose={desk.choose_rows(value, draft.target)}
+  />
+}
+
+view Target(draft: Draft) {
+  <RowChoice
+    label="Row to change"
+    row={draft.target}
+    on.choose={desk.choose_rows(draft.source, value)}
+  />
+}
+
+view RowChoice(label: Str, row: Size, on.choose: Size) {
+  <select aria-label={label} value={row} on.change={on.choose(value)}>
+    for choice in 0..desk.matrix.height() { <option value="{choice}">"row {choice + 1}"</option> }
+  </select>
+}

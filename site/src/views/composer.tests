@@ -1,0 +1,79 @@
+import test_tabs { BrowserTab, open_tab, role, wait }
+import ../reading { equations, step, symbols }
+
+with test_tabs
+
+// The system is 2x + 3y = 7 and 4x − y = 2.
+fn composing() -> BrowserTab {
+  tab = open_tab("/")
+  tab.click("Two lines")
+  tab.click("Make my own move")
+  tab
+}
+
+test "a move is previewed, and the method finishes from it" {
+  tab = composing()
+  expect tab.value("Factor") == "-2"
+  tab.click("Clear y")
+  expect symbols(tab, ".composer .equation") == ["4x−y=2", "2/3x+y=7/3", "14/3x=13/3"]
+  expect equations(tab) == ["2x+3y=7", "4x−y=2"]
+  tab.click("Make this move")
+  expect equations(tab) == ["2x+3y=7", "14/3x=13/3"] and not tab.is_visible("Make this move")
+  tab.click("Finish from here")
+  expect equations(tab) == ["x=13/14", "y=12/7"]
+}
+
+test "multiplying by zero is refused, however it's spelled" {
+  tab = composing()
+  tab.click("Multiply")
+  tab.type("Factor", each("0", "-0.0", "0/5"))
+  expect tab.has_text(role(:alert), "can’t be multiplied by zero")
+    and tab.is_disabled("Make this move")
+  tab.press("enter")
+  expect step(tab) == "Step 0 of 4"
+  tab.type("Factor", "0.5")
+  tab.press("enter")
+  expect equations(tab) == ["2x+3y=7", "2x−1/2y=1"]
+}
+
+test "a row can't be cancelled with itself, and a factor has to be a number" {
+  tab = composing()
+  tab.type("Row to use", "row 2")
+  expect tab.texts(role(:alert)) == ["Choose two different rows."]
+  tab.type("Row to change", "row 1")
+  expect tab.value("Factor") == "-1/2"
+  tab.type("Factor", each("", "two", "1/0"))
+  expect tab.is_disabled("Make this move")
+}
+
+test "a factor that was typed is kept when the rows are changed" {
+  tab = composing()
+  tab.type("Factor", "3")
+  tab.type("Row to use", "row 2")
+  tab.type("Row to change", "row 1")
+  tab.click("Make this move")
+  expect equations(tab) == ["14x=13", "4x−y=2"]
+}
+
+test "rows can be swapped, and rewinding shows whose move it was" {
+  tab = composing()
+  tab.click("Swap")
+  tab.click("Make this move")
+  expect equations(tab) == ["4x−y=2", "2x+3y=7"]
+  tab.click("Back")
+  expect tab.is_visible("Your next move")
+}
+
+test "a half-made move is dropped when the student does something else" {
+  tab = composing()
+  tab.click(each("Cancel", "Next", "Play", "Five unknowns"))
+  expect not tab.is_visible("Make this move")
+}
+
+test "taking over pauses the method" {
+  tab = open_tab("/")
+  tab.click("Play")
+  tab.click("Make my own move")
+  wait(10s)
+  expect step(tab) == "Step 1 of 9"
+}
