@@ -56,6 +56,8 @@ pub fn toggle_playing() {
   @is_playing = not @book.is_at_end()
 }
 
+pub fn pause() { @is_playing = false }
+
 task play_on {
   run while @is_playing
 

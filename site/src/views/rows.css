@@ -18,7 +18,29 @@
   text-align: center;
 }
 .invitation button { border-color: var(--student); color: var(--student); }
-.handle { color: var(--ink); }
+.hint { min-width: min(21rem, 100%); }
+
+.live-row { cursor: grab; user-select: none; -webkit-user-select: none; }
+.live-row:hover { background: color-mix(in srgb, var(--ink) 8%, transparent); }
+.live-row.target {
+  background: color-mix(in srgb, var(--student) 12%, transparent);
+  outline: 2px dashed var(--student);
+  outline-offset: -2px;
+}
+.live-row.dragged {
+  z-index: 1;
+  background: var(--paper);
+  box-shadow: 0 0 0 1.5px var(--ink), 0 4px 12px #0004;
+  cursor: grabbing;
+  scale: 0.86;
+  translate: 0 var(--offset);
+}
+
+.handle { display: flex; align-items: center; align-self: stretch; color: var(--ink); }
+.handle :global(svg) { width: 0.75em; opacity: 0.55; }
+
+/* A finger drags a row by its label or its entries, and can still scroll by its equation. */
+.handle, .live-row :global(.entries) { touch-action: pan-x; }
 
 @media (prefers-reduced-motion: no-preference) {
   .rewritten { animation: rewrite 1.4s ease-out; }

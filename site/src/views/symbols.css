@@ -12,7 +12,8 @@
 .formula { margin: 0; font-size: 1.45em; line-height: 1.8; overflow-wrap: anywhere; }
 
 .equation { display: grid; grid-template-columns: subgrid; align-items: center; }
-.equation > span { white-space: pre; text-align: right; }
+.equation > span { display: flex; align-items: center; justify-content: end; white-space: pre; }
+.operator { margin-right: auto; }
 
 .working {
   display: grid;

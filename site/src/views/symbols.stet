@@ -18,7 +18,7 @@ pub view Number(number: Fraction) {
 }
 
 view SignedTerm(term: Term) {
-  if term.is_first { {term.sign} } else { " {term.sign} " }
+  if term.is_first { {term.sign} } else { <span class="operator">" {term.sign} "</span> }
   if term.magnitude is some(number) { <Number number={number}/> }
   <i>{term.name}</i>
 }

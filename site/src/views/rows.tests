@@ -1,0 +1,56 @@
+import test_tabs { BrowserTab, css, open_blank_tab, open_tab, wait }
+import ../reading { equations, step }
+
+with test_tabs
+
+const untouched: List<Text> = ["2x+y−z=1", "x−y+2z=5", "−x+2y+z=6"]
+
+fn carry_row_2_over_row_3(tab: BrowserTab) {
+  tab.point_at(css("#row-2"), 20.0, 20.0)
+  tab.pointer_down()
+  tab.point_at(css("#row-3"), 20.0, 20.0)
+  expect tab.is_visible("Let go to use row 2 on row 3.")
+}
+
+test "dropping a row on another offers the multiple that clears an entry" {
+  tab = open_tab("/")
+  tab.drag(css("#row-2"), css("#row-1"))
+  expect tab.value("Factor") == "-2" and equations(tab) == untouched
+  tab.press("enter")
+  expect equations(tab) == ["3y−5z=−9", "x−y+2z=5", "−x+2y+z=6"]
+}
+
+test "clicking a row offers to make it lead with 1" {
+  tab = open_tab("/")
+  tab.click(css("#row-3"))
+  tab.click("Make this move")
+  expect equations(tab)[2] == "x−2y−z=−6"
+}
+
+test "a drag comes to nothing if it's dropped elsewhere, or Escape is pressed" {
+  tab = open_tab("/")
+  carry_row_2_over_row_3(tab)
+  if each(true, false) { tab.press("escape") } else { tab.point_at(css("h1"), 5.0, 5.0) }
+  tab.pointer_up()
+  expect tab.count(css(".dragged, .target, .composer")) == 0 and equations(tab) == untouched
+}
+
+test "the method doesn't move a row that's being held" {
+  tab = open_tab("/")
+  tab.click("Play")
+  wait(1s)
+  carry_row_2_over_row_3(tab)
+  wait(5s)
+  tab.pointer_up()
+  expect step(tab) == "Step 1 of 9" and tab.value("Factor") == "1/2"
+}
+
+test "a finger can drag a row" {
+  tab = open_blank_tab()
+  tab.add_touch_screen()
+  tab.visit("/")
+  tab.finger_down(css("#row-1 .handle"), 10.0, 10.0)
+  tab.finger_move(css("#row-3 .handle"), 10.0, 10.0)
+  tab.finger_up()
+  expect tab.value("Factor") == "1/2"
+}
