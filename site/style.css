@@ -36,7 +36,8 @@ main {
 
 .masthead { display: flex; flex-wrap: wrap; gap: 0.75rem; align-items: center; justify-content: space-between; }
 .masthead h1 { font-size: clamp(1.7rem, 4vw, 2.2rem); letter-spacing: -0.01em; }
-.examples { display: flex; flex-wrap: wrap; gap: 0.4rem; }
+.systems { display: flex; flex-wrap: wrap; gap: 0.4rem; align-items: center; }
+.systems .own { border-color: var(--method); color: var(--method); font-weight: 600; }
 .pill { border: 1px solid var(--border); border-radius: 1rem; background: var(--paper); }
 .pill[aria-pressed="true"] { background: var(--foreground); color: var(--paper); }
 button.yours:enabled { background: var(--student); color: var(--paper); }

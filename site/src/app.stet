@@ -1,8 +1,12 @@
+import icons { Icon }
 import ./desk
 import ./model/examples { Example }
 import ./views/bench { Bench }
+import ./views/editor { Editor }
 
 view Page() {
+  var is_editing = false
+
   <main>
     <header class="masthead">
       <hgroup>
@@ -10,23 +14,34 @@ view Page() {
         <p>"Watch Gauss-Jordan elimination in exact fractions, and take over whenever you like."</p>
       </hgroup>
     </header>
-    <Examples/>
+    <div class="systems">
+      <button
+        class="small pill own"
+        on.click={
+          desk.pause()
+          @is_editing = true
+        }
+      >
+        <Icon name={icons.brackets}/>"Enter a system"
+      </button>
+      <span class="muted">"or try"</span>
+      <Examples/>
+    </div>
     <div class="spread">
       <Bench/>
     </div>
+    if @is_editing { <Editor on.close={@is_editing = false}/> }
   </main>
 }
 
 view Examples() {
-  <div class="examples" role="group" aria-label="Examples">
-    for example in Example.all {
-      <button
-        class="small pill"
-        aria-pressed={example.system() == desk.book.system()}
-        on.click={desk.open(example.system())}
-      >
-        {example.title}
-      </button>
-    }
-  </div>
+  for example in Example.all {
+    <button
+      class="small pill"
+      aria-pressed={example.system() == desk.system}
+      on.click={desk.open(example.system())}
+    >
+      {example.title}
+    </button>
+  }
 }

@@ -1,5 +1,5 @@
 import test_tabs { open_tab, wait }
-import ./reading { equations, step, symbols }
+import ./helpers { equations, step, symbols }
 
 with test_tabs
 

@@ -1,5 +1,5 @@
 import test_tabs { css, open_tab }
-import ../reading { symbols }
+import ../helpers { symbols }
 
 with test_tabs
 

@@ -1,5 +1,5 @@
 import test_tabs { BrowserTab, css, open_blank_tab, open_tab, wait }
-import ../reading { equations, step }
+import ../helpers { equations, step }
 
 with test_tabs
 
