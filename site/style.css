@@ -92,3 +92,9 @@ button.yours:enabled { background: var(--student); color: var(--paper); }
   main { padding-inline: 0.5rem; }
   .sheet > header, .panel { padding-inline: 0.75rem; }
 }
+
+/* A printout is the result and the working, ready to hand in. */
+@media print {
+  main { display: block; }
+  .systems, .controls, .invitation, .routes { display: none !important; }
+}

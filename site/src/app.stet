@@ -3,6 +3,7 @@ import ./desk
 import ./model/examples { Example }
 import ./views/bench { Bench }
 import ./views/editor { Editor }
+import ./views/journal { Journal }
 
 view Page() {
   var is_editing = false
@@ -30,6 +31,7 @@ view Page() {
     <div class="spread">
       <Bench/>
     </div>
+    <Journal/>
     if @is_editing { <Editor on.close={@is_editing = false}/> }
   </main>
 }

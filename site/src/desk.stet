@@ -22,8 +22,9 @@ pub var free_values = Map<Int, Int>()
 pub live system = @book.system()
 pub live outcome = @book.outcome()
 pub live solution = solution_with(@outcome, @free_values)
+pub live route = @book.route()
 pub live matrix = @book.matrix()
-pub live origins = trace.origins(@book.route(), @book.position)
+pub live origins = trace.origins(@route, @book.position)
 
 pub fn open(start: Matrix) {
   interrupt()

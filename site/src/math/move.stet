@@ -44,3 +44,7 @@ pub fn Move.target(self) -> Size {
     :swap(_, row) | :scale(row, _) | :add(_, row, _) => row
   }
 }
+
+pub fn Move.changes(self, row: Int) -> Bool {
+  row == @target() or (self is :swap(_, _) and row == @source())
+}
