@@ -40,7 +40,6 @@ main {
 .systems .own { border-color: var(--method); color: var(--method); font-weight: 600; }
 .pill { border: 1px solid var(--border); border-radius: 1rem; background: var(--paper); }
 .pill[aria-pressed="true"] { background: var(--foreground); color: var(--paper); }
-button.yours:enabled { background: var(--student); color: var(--paper); }
 
 .spread { display: flex; flex-wrap: wrap; gap: 1rem; }
 .spread > * { flex: 1 1 19rem; min-width: 0; }

@@ -1,9 +1,11 @@
 import icons { Icon }
+import widgets/tooltips
 import ./desk
 import ./model/examples { Example }
 import ./views/bench { Bench }
 import ./views/editor { Editor }
 import ./views/journal { Journal }
+import ./views/routes { Routes }
 
 view Page() {
   var is_editing = false
@@ -31,7 +33,9 @@ view Page() {
     <div class="spread">
       <Bench/>
     </div>
+    <Routes/>
     <Journal/>
+    <tooltips.Tooltips/>
     if @is_editing { <Editor on.close={@is_editing = false}/> }
   </main>
 }

@@ -39,6 +39,11 @@ pub fn go_to(attempt: Size, position: Int) {
   @book.go_to(attempt, position)
 }
 
+pub fn erase(attempt: Size) {
+  interrupt()
+  @book.erase(attempt)
+}
+
 pub fn rewind_to(position: Int) { go_to(@book.chosen, position) }
 
 pub fn finish() { go_to(@book.chosen, @book.length()) }

@@ -6,5 +6,6 @@
 .phrase, .suggestions { display: flex; flex-wrap: wrap; gap: 0.4rem; align-items: center; }
 .phrase .eyebrow { margin-right: 0.5rem; }
 input { width: 4.5rem; font: 1.15rem var(--font-math); text-align: center; }
+button.yours:enabled { background: var(--student); color: var(--paper); }
 select { width: auto; }
 .alert { flex: 0 1 17rem; }

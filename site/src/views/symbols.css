@@ -13,6 +13,7 @@
 
 .equation { display: grid; grid-template-columns: subgrid; align-items: center; }
 .equation > span { display: flex; align-items: center; justify-content: end; white-space: pre; }
+.equation > :empty { min-width: 1.1em; }
 .operator { margin-right: auto; }
 
 .working {

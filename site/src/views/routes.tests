@@ -1,0 +1,38 @@
+import test_tabs { BrowserTab, css, open_tab }
+import ../helpers { equations, step, symbols }
+
+with test_tabs
+
+// After the method's first move, the student swaps the rows, and the method has to swap them back.
+fn with_a_detour() -> BrowserTab {
+  tab = open_tab("/")
+  for label in ["Two lines", "Next", "Make my own move", "Swap", "Make this move"] {
+    tab.click(label)
+  }
+
+  tab
+}
+
+test "a route branches off where the student took over" {
+  tab = with_a_detour()
+  expect tab.texts(css(".routes .name")) == ["The method 4 moves", "Your route 1 6 moves"]
+  expect tab.count(css(".stop")) == 10 and tab.count(css(".stop.written")) == 3
+  expect tab.attribute(css(".stop.yours[aria-current=true]"), "aria-label")
+    == "Your route 1, step 2"
+}
+
+test "any stop can be visited, and one that's shared stays on the chosen route" {
+  tab = with_a_detour()
+  tab.click("The method, step 1")
+  expect step(tab) == "Step 1 of 6"
+  tab.click("The method, step 2")
+  expect step(tab) == "Step 2 of 4" and equations(tab) == ["x+3/2y=7/2", "−7y=−12"]
+  tab.click("Your route 1, step 6")
+  expect equations(tab) == ["x=13/14", "y=12/7"]
+}
+
+test "a route can be erased" {
+  tab = with_a_detour()
+  tab.click("Erase route 1")
+  expect tab.count(css(".stop")) == 5 and step(tab) == "Step 0 of 4"
+}
