@@ -1,0 +1,17 @@
+import ../math/helpers { Sample, finished }
+import ../math/outcome { outcome_of }
+
+test "each plane is in view, and at every step it passes through the solution" (sample: Sample) {
+  system = Sample { ..sample, unknowns: min(sample.unknowns, 3) }.matrix()
+  worked = finished(system)
+  answer = outcome_of(worked)
+  view = Frame(system, answer)
+  expect system.rows.filter_map(row => view.plane(row)).all(shown => shown.offset.abs() < 0.5)
+  if answer == :impossible { return }
+  for stage in worked.matrices {
+    expect stage.rows.filter_map(row => view.plane(row)).all(shown => shown.offset.abs() < 1e-9)
+  }
+}
+
+expect Frame { radius: 2.5 }.ticks(1.0) == [-1.0, 0.0, 1.0, 2.0, 3.0]
+expect Frame { radius: 130.0 }.ticks(100.0) == [0.0, 50.0, 100.0, 150.0, 200.0]
