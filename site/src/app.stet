@@ -5,6 +5,7 @@ import ./model/examples { Example }
 import ./views/bench { Bench }
 import ./views/editor { Editor }
 import ./views/journal { Journal }
+import ./views/picture { Picture }
 import ./views/routes { Routes }
 
 view Page() {
@@ -32,6 +33,7 @@ view Page() {
     </div>
     <div class="spread">
       <Bench/>
+      if desk.system.unknowns() is 2..=3 { <Picture key={desk.system}/> }
     </div>
     <Routes/>
     <Journal/>

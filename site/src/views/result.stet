@@ -1,5 +1,6 @@
 // What the reduced matrix says about the system.
 import ../desk
+import ../geometry/frame { free_range }
 import ../math/fraction { Fraction }
 import ../math/outcome { Direction }
 import ../model/answer { expression_for, first_contradiction, substitutions }
@@ -60,8 +61,8 @@ view FreeVariable(column: Size) {
     <input
       type="range"
       aria-label="Value of {@names[column]}"
-      min="-3"
-      max="3"
+      min={-free_range}
+      max={free_range}
       value={@chosen}
       on.input={desk.set_free_value(column, value)}
     />

@@ -33,11 +33,11 @@ test "a contradiction is pointed out when it appears, and is traced to the origi
   for _ in 0..4 { tab.click("Next") }
   expect tab.count(css(".rows .contradiction")) == 0 and tab.count(css(".next .danger")) == 0
   tab.click("Next")
-  expect symbols(tab, ".rows .contradiction .equation") == ["0=4"]
-  expect tab.has_text(css(".next .danger"), "Row 3 says 0 = 4")
+  expect symbols(tab, ".rows .contradiction .equation") == ["0=14"]
+  expect tab.has_text(css(".next .danger"), "Row 3 says 0 = 14")
   tab.click("Finish from here")
   expect tab.is_visible("No solution")
     and tab.has_text(css(".outcome"), "Row 3 came to say this at step 5.")
-  expect symbols(tab, ".outcome .label") == ["−2R₁", "−R₂", "R₃", "total"]
-  expect symbols(tab, ".outcome .equation") == ["−2x−2y+2z=−4", "−x+2y−z=−1", "3x−z=9", "0=4"]
+  expect symbols(tab, ".outcome .label") == ["2R₁", "−R₂", "R₃", "total"]
+  expect symbols(tab, ".outcome .equation") == ["2x−2y−2z=2", "−x−y+3z=−3", "−x+3y−z=15", "0=14"]
 }

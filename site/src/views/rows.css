@@ -1,5 +1,7 @@
 .rows {
   --tableau-margin: auto;
+  flex: 1;
+  align-content: center;
   padding: 1.1rem 0.5rem;
   font-size: clamp(0.95rem, 3.3cqi, 1.55rem);
   background:
