@@ -95,5 +95,5 @@ main {
 /* A printout is the result and the working, ready to hand in. */
 @media print {
   main { display: block; }
-  .systems, .controls, .invitation, .routes { display: none !important; }
+  .tools, .systems, .controls, .invitation, .routes { display: none !important; }
 }

@@ -1,4 +1,6 @@
+import browser
 import icons { Icon }
+import widgets/toasts
 import widgets/tooltips
 import ./desk
 import ./model/examples { Example }
@@ -17,6 +19,9 @@ view Page() {
         <h1>"Row Reduction Notebook"</h1>
         <p>"Watch Gauss-Jordan elimination in exact fractions, and take over whenever you like."</p>
       </hgroup>
+      <div class="tools">
+        <button class="ghost" on.click={copy_link()}><Icon name={icons.link}/>"Copy link"</button>
+      </div>
     </header>
     <div class="systems">
       <button
@@ -38,6 +43,7 @@ view Page() {
     <Routes/>
     <Journal/>
     <tooltips.Tooltips/>
+    <toasts.ToastList/>
     if @is_editing { <Editor on.close={@is_editing = false}/> }
   </main>
 }
@@ -51,5 +57,15 @@ view Examples() {
     >
       {example.title}
     </button>
+  }
+}
+
+action copy_link() {
+  skip if running
+
+  if await Clipboard.write(window.location.href) {
+    toasts.show("Copied. The link opens this step, with all of your routes.", kind: :success)
+  } else {
+    toasts.show("This browser wouldn’t copy it, but the address bar has the same link.")
   }
 }

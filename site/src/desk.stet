@@ -1,15 +1,18 @@
 // The page's state, and everything that can be done to it.
+import router
+import widgets/toasts
 import ./math/matrix { Matrix }
 import ./math/move { Move }
 import ./math/trace
 import ./model/answer { solution_with }
 import ./model/draft { Draft, Kind }
 import ./model/examples { Example }
+import ./model/link
 import ./model/notebook { Notebook }
 
 const time_per_step = 1800ms
 
-pub var book = Notebook(Example.three_planes.system())
+pub var book = link.decode(router.fragment()) else first_example()
 pub var is_playing = false
 pub var draft: Draft? = none
 
@@ -27,9 +30,8 @@ pub live matrix = @book.matrix()
 pub live origins = trace.origins(@route, @book.position)
 
 pub fn open(start: Matrix) {
-  interrupt()
-  @book = Notebook(start)
-  @free_values = Map()
+  if @book.attempts.size > 1 { offer_undo("Started afresh, without your routes.", @book) }
+  turn_to(Notebook(start))
 }
 
 pub fn set_free_value(column: Size, value: Int) { @free_values[column] = value }
@@ -37,11 +39,14 @@ pub fn set_free_value(column: Size, value: Int) { @free_values[column] = value }
 pub fn go_to(attempt: Size, position: Int) {
   interrupt()
   @book.go_to(attempt, position)
+  remember()
 }
 
 pub fn erase(attempt: Size) {
-  interrupt()
-  @book.erase(attempt)
+  offer_undo("Route {attempt} was erased.", @book)
+  var without = copy @book
+  without.erase(attempt)
+  turn_to(without)
 }
 
 pub fn rewind_to(position: Int) { go_to(@book.chosen, position) }
@@ -77,6 +82,7 @@ task play_on {
 fn advance() {
   @just_made = @book.next_step()?.move
   @book.go_to(@book.chosen, @book.position + 1)
+  remember()
 }
 
 pub fn propose(kind: Kind, source: Size, target: Size) {
@@ -102,6 +108,7 @@ pub fn play_draft() {
   interrupt()
   @book.play(move)
   @just_made = move
+  remember()
 }
 
 // Stops the method, and drops any move that's half made.
@@ -109,4 +116,40 @@ pub fn interrupt() {
   @draft = none
   @is_playing = false
   @just_made = none
+}
+
+fn first_example() -> Notebook { Notebook(Example.three_planes.system()) }
+
+fn show(next: Notebook) {
+  interrupt()
+  @book = next
+  @free_values = Map()
+}
+
+// The notebook is kept in the address, so it outlasts a reload and can be sent to someone.
+fn remember() { router.replace("#{link.encode(@book)}") }
+
+// Replaces the notebook in a way that the browser's Back button undoes.
+fn turn_to(next: Notebook) {
+  show(next)
+  router.step("#{link.encode(@book)}")
+}
+
+action offer_undo(notice: Text, earlier: Notebook) {
+  restart if running
+
+  if await toasts.show_with_button(notice, "Undo") { turn_to(earlier) }
+}
+
+task follow_address {
+  restart on router.fragment()
+
+  text = router.fragment()
+  if text == link.encode(@book) { return }
+  linked = link.decode(text)
+  if linked is none and text != "" {
+    toasts.show("That link is damaged, so here’s an example instead.", kind: :warning)
+  }
+
+  show(linked else first_example())
 }

@@ -9,6 +9,11 @@ import ../math/route { Route, Step, every_route_ends_at_the_same_matrix }
 // A route is worked out to its end at once, but its steps are only written in as they're visited.
 pub data Attempt { route: Route, written: Size } where written <= route.steps.size
 
+// A student's move, and how many steps came before it.
+pub data Turn { position: Size, move: Move }
+
+type NoSuchRoute {}
+
 // The first attempt is the method's own, and stays as something to compare the others with.
 pub type Notebook {
   pub readonly attempts: List<Attempt>,
@@ -87,6 +92,19 @@ pub fn Notebook.play(edit self, move: Move) {
     @attempts.push(Attempt { route: detour, written: position })
     @go_to(@attempts.size - 1, position)
   }
+}
+
+// Adds the route on which the student took these turns, and the method made all the other moves.
+pub fn Notebook.replay(edit self, turns: [Turn], written: Size) {
+  last = turns.last() else fail NoSuchRoute {}
+  var detour = @attempts[0].route
+  for turn in turns {
+    if turn.position > detour.steps.size { fail NoSuchRoute {} }
+    detour = take_over(detour, turn.position, turn.move)
+  }
+
+  @attempts.push(Attempt { route: detour, written: 0 })
+  @go_to(@attempts.size - 1, max(written, last.position + 1))
 }
 
 pub fn Notebook.erase(edit self, attempt: Size) {

@@ -1,0 +1,49 @@
+import test_tabs { BrowserTab, css, open_tab }
+import ./helpers { equations, step }
+
+with test_tabs
+
+fn after_a_swap() -> BrowserTab {
+  tab = open_tab("/")
+  for label in ["Two lines", "Make my own move", "Swap", "Make this move"] { tab.click(label) }
+  tab
+}
+
+fn shows_the_swap(tab: BrowserTab) -> Bool {
+  equations(tab) == ["4x−y=2", "2x+3y=7"] and tab.count(css(".stop.yours")) == 1
+}
+
+test "the work survives a reload" {
+  tab = after_a_swap()
+  tab.reload()
+  expect shows_the_swap(tab)
+  tab.click("Next")
+  tab.reload()
+  expect step(tab) == "Step 2 of 5"
+}
+
+test "a copied link opens the same notebook in another browser" {
+  tab = after_a_swap()
+  tab.click("Copy link")
+  (_, some(fragment)) = (try tab.copied()).cut('#') else panic("the link has no notebook")
+  expect shows_the_swap(open_tab("/#{fragment}", browser: "friend"))
+}
+
+test "a route that's been put away comes back, by Undo or by the browser's Back" {
+  tab = after_a_swap()
+  tab.click(each("A contradiction", "Two lines", "Erase route 1"))
+  expect not shows_the_swap(tab)
+  if each(true, false) { tab.click("Undo") } else { tab.back() }
+  expect shows_the_swap(tab)
+}
+
+test "going back to the bare address shows the first example again" {
+  tab = after_a_swap()
+  tab.back()
+  expect step(tab) == "Step 0 of 9"
+}
+
+test "a link that multiplies by zero is turned away" {
+  tab = open_tab("/#1_2.1_1.0.1~0_scale_0_0")
+  expect tab.has_text(css(".toasts"), "That link is damaged") and step(tab) == "Step 0 of 9"
+}
