@@ -1,36 +1,38 @@
 import browser
 import icons { Icon }
+import widgets/shortcuts
 import widgets/toasts
 import widgets/tooltips
 import ./desk
+import ./keys { Action, commands }
 import ./model/examples { Example }
 import ./views/bench { Bench }
 import ./views/editor { Editor }
+import ./views/help { Help }
 import ./views/journal { Journal }
 import ./views/picture { Picture }
 import ./views/routes { Routes }
 
-view Page() {
-  var is_editing = false
+var is_editing = false
+var shows_help = false
+var listener = shortcuts.Listener()
 
-  <main>
+view Page() {
+  <main on.keydown={if @listener.press(event, commands) is some(chosen) { run(chosen) }}>
     <header class="masthead">
       <hgroup>
         <h1>"Row Reduction Notebook"</h1>
         <p>"Watch Gauss-Jordan elimination in exact fractions, and take over whenever you like."</p>
       </hgroup>
       <div class="tools">
+        <button class="ghost" on.click={run(:help)}>
+          <Icon name={icons.book_open}/>"How it works"
+        </button>
         <button class="ghost" on.click={copy_link()}><Icon name={icons.link}/>"Copy link"</button>
       </div>
     </header>
     <div class="systems">
-      <button
-        class="small pill own"
-        on.click={
-          desk.pause()
-          @is_editing = true
-        }
-      >
+      <button class="small pill own" on.click={run(:enter_system)}>
         <Icon name={icons.brackets}/>"Enter a system"
       </button>
       <span class="muted">"or try"</span>
@@ -45,6 +47,7 @@ view Page() {
     <tooltips.Tooltips/>
     <toasts.ToastList/>
     if @is_editing { <Editor on.close={@is_editing = false}/> }
+    if @shows_help { <Help on.close={@shows_help = false}/> }
   </main>
 }
 
@@ -57,6 +60,21 @@ view Examples() {
     >
       {example.title}
     </button>
+  }
+}
+
+fn run(chosen: Action) {
+  if chosen != :play { desk.pause() }
+  match chosen {
+    :next => desk.step_forward()
+    :back => desk.step_back()
+    :finish => desk.finish()
+    :rewind => desk.rewind_to(0)
+    :play => desk.toggle_playing()
+    :take_over => desk.take_over()
+    :cancel => desk.interrupt()
+    :enter_system => @is_editing = true
+    :help => @shows_help = true
   }
 }
 

@@ -1,4 +1,4 @@
-import test_tabs { open_tab, wait }
+import test_tabs { css, open_tab, wait }
 import ./helpers { equations, step, symbols }
 
 with test_tabs
@@ -51,4 +51,45 @@ test "any other control stops the playing" {
   stopped_at = step(tab)
   wait(10s)
   expect step(tab) == stopped_at and tab.is_visible("Play")
+}
+
+test "the keyboard can step, take over and finish" {
+  tab = open_tab("/")
+  for key in ["right", "right", "left", "m", "escape"] { tab.press(key) }
+  expect step(tab) == "Step 1 of 9" and not tab.is_visible("Make this move")
+  for key in ["m", "enter"] { tab.press(key) }
+  expect equations(tab)[1] == "3y−5z=−9"
+  tab.press("f")
+  expect equations(tab) == ["x=1", "y=2", "z=3"]
+  for key in ["r", "p", "?"] { tab.press(key) }
+  wait(5s)
+  tab.click("Close")
+  expect step(tab) == "Step 1 of 9"
+}
+
+test "the arrow keys are left to a field or a slider that has the focus" {
+  tab = open_tab("/")
+  tab.click("A free variable")
+  tab.click("Finish from here")
+  tab.press_in("Value of z", "left")
+  tab.click("Make my own move")
+  tab.press_in("Factor", "left")
+  expect step(tab) == "Step 5 of 5" and tab.is_visible("Make this move")
+}
+
+test "the page fits a phone" {
+  tab = open_tab("/")
+  tab.resize(360, 740)
+  expect not tab.overflows_horizontally(css(".rows .scroller"))
+  for label in ["Five unknowns", "Finish from here", "Make my own move"] {
+    tab.click(label)
+    expect not tab.overflows_horizontally(css("html"))
+  }
+}
+
+test "nothing that's done at random breaks the page" {
+  set_time_limit(120s)
+  tab = open_tab("/")
+  tab.click(each("Three planes", "Two lines", "A contradiction", "Five unknowns"))
+  tab.run_random_steps(40)
 }

@@ -53,6 +53,8 @@ pub fn rewind_to(position: Int) { go_to(@book.chosen, position) }
 
 pub fn finish() { go_to(@book.chosen, @book.length()) }
 
+pub fn step_back() { rewind_to(@book.position - 1) }
+
 pub fn step_forward() {
   interrupt()
   advance()

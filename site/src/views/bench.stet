@@ -39,7 +39,7 @@ view Controls() {
     >
       <Icon name={icons.skip_back}/>
     </button>
-    <button class="ghost" disabled={@is_at_start} on.click={desk.rewind_to(desk.book.position - 1)}>
+    <button class="ghost" disabled={@is_at_start} on.click={desk.step_back()}>
       <Icon name={icons.chevron_left}/>"Back"
     </button>
     <button

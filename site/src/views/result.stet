@@ -54,6 +54,7 @@ view Family(point: [Fraction], directions: [Direction]) {
   </div>
 }
 
+// The slider keeps the arrow keys, which would otherwise step through the route.
 view FreeVariable(column: Size) {
   live chosen = desk.free_values.get(column) else 0
 
@@ -64,6 +65,7 @@ view FreeVariable(column: Size) {
       min={-free_range}
       max={free_range}
       value={@chosen}
+      on.keydown={if event.key.starts_with("Arrow") { event.stop_propagation() }}
       on.input={desk.set_free_value(column, value)}
     />
     <span class="math"><i>{@names[column]}</i> " = " <Number number={Fraction(@chosen)}/></span>

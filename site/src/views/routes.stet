@@ -2,6 +2,7 @@
 // end.
 import icons { Icon }
 import ../desk
+import ../math/route { Step }
 import ../model/lanes { lanes_of }
 import ../model/notation { move_text }
 
@@ -79,7 +80,7 @@ view Tracks() {
 
 view Stop(lane: Size, position: Size) {
   attempt = @attempts[lane]
-  step = attempt.route.steps[..position].last()
+  step: read Step? = attempt.route.steps[..position].last()
   is_on_chosen_route = @paths[desk.book.chosen].get(position) == lane
 
   <button

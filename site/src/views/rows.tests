@@ -54,3 +54,11 @@ test "a finger can drag a row" {
   tab.finger_up()
   expect tab.value("Factor") == "1/2"
 }
+
+test "a row is let go if a key changes the matrix in the middle of a drag" {
+  tab = open_tab("/")
+  carry_row_2_over_row_3(tab)
+  tab.press("right")
+  tab.pointer_up()
+  expect step(tab) == "Step 1 of 9" and tab.count(css(".dragged, .target, .composer")) == 0
+}
