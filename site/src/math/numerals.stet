@@ -2,9 +2,12 @@
 import big { Integer, Nat }
 import ./fraction { Fraction }
 
+const max_entry_digits = 12
+
 pub table BadNumber | message: Str {
   unreadable        | "Write a number like 3, -2/5 or 0.75."
   zero_denominator  | "A fraction can’t have 0 on the bottom."
+  too_long          | "That has too many digits. The most is {max_entry_digits}."
 }
 
 // A decimal is read exactly, so "0.1" is one tenth.
@@ -12,6 +15,14 @@ pub fn parse(text: Str) -> Fraction {
   plain = text.trim().replace("−", "-")
   if plain.strip_prefix("-") is some(rest) { return parse_unsigned(rest).negated() }
   parse_unsigned(plain.strip_prefix("+") else plain)
+}
+
+// Elimination makes numbers many times longer, so very long entries would freeze the page.
+pub fn parse_entry(text: Str) -> Fraction {
+  entry = parse(text)
+  digits = max(entry.top.abs().decimal().size, entry.bottom.decimal().size)
+  if digits > max_entry_digits { fail BadNumber.too_long }
+  entry
 }
 
 fn parse_unsigned(text: Str) -> Fraction {

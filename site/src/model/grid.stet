@@ -62,5 +62,5 @@ pub fn Grid.first_problem(self) -> BadCell? {
 fn Grid.entry(self, row: Int, place: Int) -> Fraction {
   text = @cells[row][place]
   if text.is_blank() { return Fraction(0) }
-  numerals.parse(text) catch problem { fail BadCell { row, place, message: problem.message } }
+  numerals.parse_entry(text) catch problem { fail BadCell { row, place, message: problem.message } }
 }

@@ -51,8 +51,9 @@ fn decode_notebook(text: Str) -> Notebook {
 }
 
 fn decode_system(text: Str) -> Matrix {
-  rows =
-    text.split('~').list().map(row => row.split('_').list().map(entry => numerals.parse(entry)))
+  rows = text.split('~')
+    .list()
+    .map(row => row.split('_').list().map(entry => numerals.parse_entry(entry)))
   width = rows[0].size
   fits = rows.size <= max_side and 2 <= width <= max_side + 1
   if not fits or rows.any(row => row.size != width) { fail Garbled {} }
