@@ -53,6 +53,9 @@ pub fn Fraction.is_whole(self) -> Bool { @bottom.to_int() == 1 }
 
 pub fn Fraction.is_negative(self) -> Bool { @top.negative }
 
+// The length of the top or the bottom, whichever is longer.
+pub fn Fraction.digits(self) -> Int { max(@top.abs().decimal().size, @bottom.decimal().size) }
+
 pub fn Fraction.plus(self, other: Fraction) -> Fraction {
   claim result.value() == @value().plus(other.value())
 

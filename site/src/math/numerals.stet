@@ -20,8 +20,7 @@ pub fn parse(text: Str) -> Fraction {
 // Elimination makes numbers many times longer, so very long entries would freeze the page.
 pub fn parse_entry(text: Str) -> Fraction {
   entry = parse(text)
-  digits = max(entry.top.abs().decimal().size, entry.bottom.decimal().size)
-  if digits > max_entry_digits { fail BadNumber.too_long }
+  if entry.digits() > max_entry_digits { fail BadNumber.too_long }
   entry
 }
 

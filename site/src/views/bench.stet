@@ -34,6 +34,7 @@ view Controls() {
     <button
       class="ghost icon"
       aria-label="Rewind to the start"
+      data-tip="Rewind to the start"
       disabled={@is_at_start}
       on.click={desk.rewind_to(0)}
     >
@@ -61,6 +62,7 @@ view Controls() {
     <button
       class="ghost icon"
       aria-label="Finish from here"
+      data-tip="Finish from here"
       disabled={desk.book.is_at_end()}
       on.click={desk.finish()}
     >

@@ -1,4 +1,5 @@
 // The dialog in which a student enters a system.
+import browser
 import icons { Icon }
 import widgets/dialog
 import ../desk
@@ -97,6 +98,7 @@ view Cells(edit typed: Grid, problem: BadCell?) {
             autocomplete="off"
             autofocus={row == 0 and place == 0}
             placeholder="0"
+            on.focus={select_focused_text()}
             value={edit @typed.cells[row][place]}
           />
           if @names.get(place) is some(name) { <i>{name}</i> }
@@ -104,6 +106,11 @@ view Cells(edit typed: Grid, problem: BadCell?) {
       </div>
     }
   </div>
+}
+
+// So typing in a cell replaces the number that was there.
+fn select_focused_text() {
+  if document.active_element?.as<HTMLInputElement>() is some(field) { field.select() }
 }
 
 fn cell_name(typed: Grid, row: Int, place: Int) -> Text {

@@ -60,3 +60,10 @@ test "a random system has a solution, even with more equations than unknowns" {
 
   expect tab.is_visible("One solution")
 }
+
+test "typing straight away replaces the first entry" {
+  tab = open_tab("/")
+  tab.click("Enter a system")
+  for key in ["7", "enter"] { tab.press(key) }
+  expect equations(tab)[0] == "7x+y−z=1"
+}

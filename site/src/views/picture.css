@@ -8,3 +8,4 @@
 .drawing :global(svg) { width: 100%; max-width: 21rem; height: auto; }
 .drawing :global(.solution) { fill: var(--foreground); stroke: var(--paper); stroke-width: 2; }
 .caption { min-height: 3.4rem; padding: 0 1.25rem 0.75rem; font-size: 0.875rem; }
+.caption span { display: block; overflow-wrap: anywhere; }

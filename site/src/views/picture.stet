@@ -57,7 +57,9 @@ pub view Picture() {
       }
       for row, origin in desk.origins key row {
         if @wanted[origin] is none {
-          " Row {row + 1} says {equation_text(desk.matrix.rows[row])}, so it isn’t drawn."
+          <span>
+            "Row {row + 1} says {equation_text(desk.matrix.rows[row])}, so it isn’t drawn."
+          </span>
         }
       }
     </p>

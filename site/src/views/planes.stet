@@ -8,8 +8,8 @@ import ../model/notation { unknown_names }
 const zoom = 90.0
 const radians_per_pixel = 0.01
 
-var heading = 0.98
-var tilt = 0.38
+var heading = 0.66
+var tilt = 0.3
 
 // The directions in space of the viewer, and of the screen's right and top.
 live eye = Vector {

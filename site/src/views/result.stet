@@ -4,7 +4,7 @@ import ../geometry/frame { free_range }
 import ../math/fraction { Fraction }
 import ../math/outcome { Direction }
 import ../model/answer { expression_for, first_contradiction, substitutions }
-import ../model/notation { number_text, unknown_names }
+import ../model/notation { unknown_names }
 import ./symbols { Number, Sum, Working }
 
 live names = unknown_names(desk.system.unknowns())
@@ -102,9 +102,15 @@ view Impossible() {
       if found.step == 0 {
         "Row {found.row + 1} said this as it was entered, and no values can make it true."
       } else {
-        "Row {found.row + 1} came to say this at step {found.step}. It’s the total of these multiples of the original rows, so any solution of those would make 0 equal {number_text(found.constant)}."
+        "Row {found.row + 1} came to say this at step {found.step}. It’s a sum of multiples of "
+        "the original rows, so anything that solved them would have to make it true."
       }
     </p>
   </div>
-  if found.step > 0 { <Working lines={found.lines}/> }
+  if found.step > 0 {
+    <div class="check">
+      <p class="why">"Traced to the original rows:"</p>
+      <Working lines={found.lines}/>
+    </div>
+  }
 }

@@ -3,7 +3,7 @@
   flex: 1;
   align-content: center;
   padding: 1.1rem 0.5rem;
-  font-size: clamp(0.95rem, 3.3cqi, 1.55rem);
+  font-size: clamp(0.95rem, 100cqi / var(--ems), 1.55rem);
   background:
     linear-gradient(var(--grid) 1px, transparent 1px) 0 -1px / 20px 20px,
     linear-gradient(90deg, var(--grid) 1px, transparent 1px) -1px 0 / 20px 20px;

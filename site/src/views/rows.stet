@@ -3,7 +3,7 @@ import icons { Icon }
 import page
 import ../desk
 import ../model/notation { row_name }
-import ./tableau { Marks, Tableau, TableauRow, marks_before }
+import ./tableau { Marks, Tableau, TableauRow, marks_before, width_in_ems }
 
 // A press that wanders fewer pixels than this is still a click.
 const click_slack = 6.0
@@ -34,9 +34,10 @@ task let_go_on_escape {
 }
 
 pub view Rows() {
+  live widest = desk.route.matrices.map(width_in_ems).max() else 1
   live marks = if desk.draft is none { marks_before(desk.book.next_step()) } else { Marks {} }
 
-  <div class="rows">
+  <div class="rows" style.--ems={@widest}>
     // A new key starts the rows' animations again.
     <Tableau key={desk.book.position} matrix={desk.matrix}>
       for row, origin in desk.origins key row {

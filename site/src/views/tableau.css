@@ -41,12 +41,14 @@
 .entry { display: grid; place-items: center; min-width: var(--cell, 2.6em); white-space: nowrap; }
 .entry:last-child { border-left: 1px solid var(--input); }
 .entry > span {
-  min-width: 1.9em;
+  display: flex;
+  align-items: center;
+  justify-content: center;
+  min-width: 2em;
+  height: 2em;
   padding-inline: 0.25em;
   border: 2px solid transparent;
   border-radius: 1em;
-  line-height: 1.72;
-  text-align: center;
 }
 .zero { color: var(--muted-foreground); }
 .pivot > span { border-color: var(--highlight-edge); background: var(--highlight); }

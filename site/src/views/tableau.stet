@@ -22,6 +22,18 @@ pub fn marks_before(step: Step?) -> Marks {
   Marks { pivot: Pivot { ..pivot, row } }
 }
 
+// A rough measure, for choosing a size of type that fits. Each digit is half an em wide, and is
+// shown twice.
+pub fn width_in_ems(matrix: Matrix) -> Int {
+  (for_labels, per_column) = (6, 4)
+  var ems = for_labels
+  for column in 0..matrix.width {
+    ems += per_column + (matrix.rows.map(row => row[column].digits()).max() else 1)
+  }
+
+  ems
+}
+
 pub view Tableau(matrix: Matrix, children: view()) {
   <div class="scroller">
     <div class="tableau" style.--width={matrix.width}>children()</div>
