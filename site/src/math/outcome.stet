@@ -34,6 +34,8 @@ pub fn outcome_of(route: Route) -> Outcome {
       and directions.size > 0
       and (every direction in directions { keeps_left_sides(system, direction) })
       and is_decided_by(system, directions)
+      and are_independent(directions)
+      and every direction in directions { point[direction.free].value() == whole(0) }
   }
 
   reduced = route.end()
@@ -81,6 +83,15 @@ pub spec fn keeps_left_sides(system: Matrix, direction: Direction) -> Bool {
   direction.free < direction.changes.size
     and direction.changes[direction.free].value() == whole(1)
     and system.sends_to_zero(values_of(direction.changes) + [whole(0)])
+}
+
+// Each direction has a free variable of its own, which the others leave alone.
+pub spec fn are_independent(directions: [Direction]) -> Bool {
+  every i, a in directions {
+    every j, b in directions {
+      i == j or (b.free < a.changes.size and a.changes[b.free].value() == whole(0))
+    }
+  }
 }
 
 // No two solutions have the same values for all of these free variables, so none has been missed.
@@ -136,10 +147,15 @@ fn directions_of(reduced: Matrix) -> List<Direction> {
   proved require is_reduced(reduced)
   claim every direction in result { keeps_left_sides(reduced, direction) }
   claim lists_free_columns(reduced, result, reduced.unknowns())
+  claim are_independent(result)
+  claim every direction in result { is_free(reduced, direction.free) }
 
   var directions = List<Direction>()
   for column in 0..reduced.unknowns() {
-    invariant lists_free_columns(reduced, directions, column)
+    invariant lists_free_columns(reduced, directions, column) and are_independent(directions)
+    invariant every direction in directions {
+      direction.free < column and moves_one_free_variable(reduced, direction)
+    }
 
     if row_that_leads_in(reduced, column) is none { directions.push(direction_of(reduced, column)) }
   }
@@ -150,10 +166,12 @@ fn directions_of(reduced: Matrix) -> List<Direction> {
 fn direction_of(reduced: Matrix, free: Size) -> Direction {
   proved require is_reduced(reduced) and free < reduced.unknowns() and is_free(reduced, free)
   claim result.free == free and keeps_left_sides(reduced, result)
+  claim moves_one_free_variable(reduced, result)
 
   entries = read_column(reduced, free)
   var changes = entries.map(entry => entry.negated())
   changes[free] = Fraction(1)
+  proof laws.zero_and_one(whole(-1))
   proof direction_is_sent_to_zero(
     reduced,
     free,

@@ -13,6 +13,14 @@ spec fn lists_free_columns(matrix: Matrix, directions: [Direction], end: Int) ->
   }
 }
 
+spec fn moves_one_free_variable(matrix: Matrix, direction: Direction) -> Bool {
+  is_free(matrix, direction.free)
+    and direction.changes.size == matrix.unknowns()
+    and every column, change in direction.changes {
+      if column != direction.free and is_free(matrix, column) { change.value() == whole(0) }
+    }
+}
+
 spec fn is_entry_for(matrix: Matrix, column: Int, unknown: Int, value: Rational) -> Bool {
   require 0 <= column < matrix.width
 
