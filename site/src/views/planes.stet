@@ -1,4 +1,5 @@
 // Three unknowns, in a box that can be turned.
+import extra/gestures
 import ../desk
 import ../geometry/frame { vector_of }
 import ../geometry/plane { Plane, facets }
@@ -22,16 +23,16 @@ live right = Vector { x: -@heading.sin(), y: @heading.cos() }
 live up = @eye.cross(@right)
 
 pub view Planes(planes: [Plane?], dot: Vector?) {
-  var is_turning = false
+  var pointers = gestures.Pointers.new()
 
   <svg
     viewBox="-160 -160 320 320"
     role="img"
     aria-label="The rows, drawn as planes"
-    on.pointerdown={@is_turning = event.button == 0}
-    on.pointermove={if @is_turning { turn(event) }}
-    on.pointerup={@is_turning = false}
-    on.pointercancel={@is_turning = false}
+    on.pointerdown={@pointers.press(event)}
+    on.pointermove={if @pointers.move(event) is some(motion) { turn(motion) }}
+    on.pointerup={_ = @pointers.lift(event)}
+    on.pointercancel={@pointers.cancel(event)}
   >
     <Cage/>
     for i, facet in facets(planes, @eye) key i {
@@ -65,9 +66,9 @@ view Cage() {
   }
 }
 
-fn turn(event: PointerEvent) {
-  @heading -= event.dx * radians_per_pixel
-  @tilt = (@tilt + event.dy * radians_per_pixel).clamp(-1.5, 1.5)
+fn turn(motion: gestures.Motion) {
+  @heading -= motion.dx * radians_per_pixel
+  @tilt = (@tilt + motion.dy * radians_per_pixel).clamp(-1.5, 1.5)
 }
 
 fn project(point: Vector) -> Vector {
