@@ -47,3 +47,20 @@ test "a link that multiplies by zero is turned away" {
   tab = open_tab("/#1_2.1_1.0.1~0_scale_0_0")
   expect tab.has_text(css(".toasts"), "That link is damaged") and step(tab) == "Step 0 of 9"
 }
+
+test "each system that's entered by the keyboard is its own step for Back" {
+  tab = open_tab("/")
+  for key in ["e", "7", "enter", "e", "8", "enter"] { tab.press(key) }
+  tab.back()
+  expect equations(tab)[0] == "7x+y−z=1"
+}
+
+test "a value tried for a free variable doesn't carry over to the next system" {
+  tab = open_tab("/")
+  for _ in 0..2 {
+    tab.click("A free variable")
+    tab.click("Finish from here")
+    expect tab.value("Value of z") == "0"
+    tab.type("Value of z", "2")
+  }
+}

@@ -49,3 +49,13 @@ test "a contradiction has no dot, and five unknowns have no picture" {
   tab.click("Five unknowns")
   expect tab.count(css(".picture")) == 0
 }
+
+test "a swap moves no line" {
+  tab = open_tab("/")
+  tab.click("Two lines")
+  before = measure(tab, css("line.ink-0"), "x1")
+  for label in ["Make my own move", "Swap", "Make this move"] { tab.click(label) }
+  wait(2s)
+  expect measure(tab, css("line.ink-0"), "x1") == before
+  expect tab.texts(css(".legend .ink-0")) == ["R₂"]
+}

@@ -36,3 +36,11 @@ test "a route can be erased" {
   tab.click("Erase route 1")
   expect tab.count(css(".stop")) == 5 and step(tab) == "Step 0 of 4"
 }
+
+test "a route's name goes to where it was left off" {
+  tab = with_a_detour()
+  tab.click("The method 4 moves")
+  expect step(tab) == "Step 1 of 4"
+  tab.click("Your route 1 6 moves")
+  expect step(tab) == "Step 2 of 6"
+}
