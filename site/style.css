@@ -34,7 +34,13 @@ main {
   padding: 1.25rem 1.5rem 4rem;
 }
 
-.masthead { display: flex; flex-wrap: wrap; gap: 0.75rem; align-items: center; justify-content: space-between; }
+.masthead {
+  display: flex;
+  flex-wrap: wrap;
+  gap: 0.75rem;
+  align-items: center;
+  justify-content: space-between;
+}
 .masthead h1 { font-size: clamp(1.7rem, 4vw, 2.2rem); letter-spacing: -0.01em; }
 .systems { display: flex; flex-wrap: wrap; gap: 0.4rem; align-items: center; }
 .systems .own { border-color: var(--method); color: var(--method); font-weight: 600; }

@@ -1,5 +1,11 @@
 /* Its top and its width are fixed, so the size buttons stay under the pointer as it grows. */
-.editor { width: 39rem; max-width: calc(100vw - 1rem); margin-top: 8vh; max-height: 88vh; background: var(--paper); }
+.editor {
+  width: 39rem;
+  max-width: calc(100vw - 1rem);
+  margin-top: 8vh;
+  max-height: 88vh;
+  background: var(--paper);
+}
 form { grid-template-columns: minmax(0, 1fr); max-width: none; }
 h2 { font: 700 1.5rem var(--font-math); }
 
@@ -8,5 +14,12 @@ h2 { font: 700 1.5rem var(--font-math); }
 .stepper span { min-width: 6.5rem; text-align: center; }
 
 .cells { display: flex; gap: 0.3rem; align-items: center; padding: 0.25rem; font-size: 1.2rem; }
-.cells input { flex: 0 1 6rem; width: 4rem; min-width: 2.6rem; padding-inline: 0.2rem; font: inherit; text-align: center; }
+.cells input {
+  flex: 0 1 6rem;
+  width: 4rem;
+  min-width: 2.6rem;
+  padding-inline: 0.2rem;
+  font: inherit;
+  text-align: center;
+}
 .random { margin-right: auto; }
