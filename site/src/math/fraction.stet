@@ -110,12 +110,6 @@ fn divide(a: Integer, b: Integer) -> big.Division {
   claim result.remainder.value() == a.value().floor_mod(b.value())
 
   division = a.div_rem_floor(b) else panic("the divisor is positive")
-  proof rational.divides_as(
-    a.value(),
-    b.value(),
-    division.quotient.value(),
-    division.remainder.value(),
-  )
   division
 }
 

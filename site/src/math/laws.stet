@@ -12,26 +12,11 @@ proof fn ratios_add(
 ) {
   require a.is_ratio(a_top, a_bottom), b.is_ratio(b_top, b_bottom)
   claim a.plus(b).is_ratio(a_top * b_bottom + b_top * a_bottom, a_bottom * b_bottom)
-
-  same_ratio(
-    a.plus(b),
-    a.top * b.bottom + b.top * a.bottom,
-    a.bottom * b.bottom,
-    a_top * b_bottom + b_top * a_bottom,
-    a_bottom * b_bottom,
-  )
 }
 
 proof fn ratios_multiply(a: Rational, b: Rational, b_top: Int, b_bottom: Int) {
   require b.is_ratio(b_top, b_bottom)
   claim a.times(b).is_ratio(a.top * b_top, a.bottom * b_bottom)
-
-  same_ratio(a.times(b), a.top * b.top, a.bottom * b.bottom, a.top * b_top, a.bottom * b_bottom)
-}
-
-proof fn same_ratio(a: Rational, top: Int, bottom: Int, new_top: Int, new_bottom: Int) {
-  require a.is_ratio(top, bottom), new_bottom > 0, top * new_bottom == new_top * bottom
-  claim a.is_ratio(new_top, new_bottom)
 }
 
 pub proof fn commutative(a: Rational, b: Rational) {
@@ -42,9 +27,6 @@ pub proof fn zero_and_one(a: Rational) {
   claim a.plus(whole(0)) == a and whole(0).plus(a) == a
   claim a.times(whole(1)) == a and whole(1).times(a) == a
   claim a.times(whole(0)) == whole(0) and whole(0).times(a) == whole(0)
-
-  lowest_terms_are_unique(a.plus(whole(0)), a, a.top, a.bottom)
-  lowest_terms_are_unique(a.times(whole(0)), whole(0), 0, a.bottom)
 }
 
 pub proof fn plus_is_associative(a: Rational, b: Rational, c: Rational) {
@@ -61,7 +43,6 @@ pub proof fn plus_is_associative(a: Rational, b: Rational, c: Rational) {
 pub proof fn times_is_associative(a: Rational, b: Rational, c: Rational) {
   claim a.times(b).times(c) == a.times(b.times(c))
 
-  commutative(a.times(b), c)
   ratios_multiply(c, a.times(b), a.top * b.top, a.bottom * b.bottom)
   ratios_multiply(a, b.times(c), b.top * c.top, b.bottom * c.bottom)
   bottom = a.bottom * b.bottom * c.bottom
@@ -76,7 +57,6 @@ pub proof fn distributive(a: Rational, b: Rational, c: Rational) {
   bottom = a.bottom * b.bottom * c.bottom
   ratios_multiply(a, b.plus(c), sum, b.bottom * c.bottom)
   ratios_add(left, a.top * b.top, a.bottom * b.bottom, right, a.top * c.top, a.bottom * c.bottom)
-  same_ratio(left.plus(right), a.top * sum * a.bottom, bottom * a.bottom, a.top * sum, bottom)
   lowest_terms_are_unique(a.times(b.plus(c)), left.plus(right), a.top * sum, bottom)
 }
 
@@ -90,11 +70,7 @@ pub proof fn zero_product(a: Rational, b: Rational) {
 pub proof fn zero_difference(a: Rational, b: Rational) {
   claim (a.plus(b.times(whole(-1))) == whole(0)) == (a == b)
 
-  ratios_add(a, a.top, a.bottom, b.times(whole(-1)), -b.top, b.bottom)
-  if a.is_ratio(b.top, b.bottom) {
-    lowest_terms_are_unique(a, b, b.top, b.bottom)
-    lowest_terms_are_unique(a.plus(b.times(whole(-1))), whole(0), 0, a.bottom * b.bottom)
-  }
+  if a.is_ratio(b.top, b.bottom) { lowest_terms_are_unique(a, b, b.top, b.bottom) }
 }
 
 pub proof fn plus_cancels(a: Rational, b: Rational, c: Rational) {

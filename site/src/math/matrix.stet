@@ -109,6 +109,7 @@ pub proof fn solutions_are_kept(a: Matrix, b: Matrix, values: [Rational]) {
   require are_equivalent(a, b)
   claim a.is_solved_by(values) == b.is_solved_by(values)
 
+  // For either matrix, a solution is a vector in the null space that they share.
   solution_is_sent_to_zero(a, values)
   solution_is_sent_to_zero(b, values)
 }

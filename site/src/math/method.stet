@@ -67,7 +67,6 @@ fn make_one(edit route: Route, pivot: Pivot) {
   entry = route.end().rows[pivot.row][pivot.column]
   if entry.is_one() { return }
   factor = entry.reciprocal()
-  proof laws.zero_and_one(entry.value())
   proof laws.zero_and_one(factor.value())
   route.push(:scale(pivot.row, factor), :method(pivot))
 }

@@ -152,7 +152,6 @@ fn directions_of(reduced: Matrix) -> List<Direction> {
 
   var directions = List<Direction>()
   for column in 0..reduced.unknowns() {
-    invariant lists_free_columns(reduced, directions, column) and are_independent(directions)
     invariant every direction in directions {
       direction.free < column and moves_one_free_variable(reduced, direction)
     }

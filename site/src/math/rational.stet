@@ -58,7 +58,7 @@ proof fn gcd_divides(a: Int, b: Int) {
   }
 }
 
-pub proof fn divides_as(a: Int, b: Int, quotient: Int, rest: Int) {
+proof fn divides_as(a: Int, b: Int, quotient: Int, rest: Int) {
   require 0 <= rest < b, a == quotient * b + rest
   claim a.floor_div(b) == quotient and a.floor_mod(b) == rest
 }
@@ -68,10 +68,7 @@ proof fn gcd_scales(a: Int, b: Int, factor: Int) {
   decreases b
   claim gcd(a * factor, b * factor) == gcd(a, b) * factor
 
-  if b > 0 {
-    gcd_scales(b, a.floor_mod(b), factor)
-    divides_as(a * factor, b * factor, a.floor_div(b), a.floor_mod(b) * factor)
-  }
+  if b > 0 { gcd_scales(b, a.floor_mod(b), factor) }
 }
 
 pub proof fn cancels_to_lowest_terms(top: Int, bottom: Int) {
@@ -99,6 +96,4 @@ pub proof fn lowest_terms_are_unique(a: Rational, b: Rational, top: Int, bottom:
 pub proof fn are_reciprocals(a: Rational, b: Rational) {
   require a.top * b.top == a.bottom * b.bottom
   claim a.times(b) == whole(1)
-
-  lowest_terms_are_unique(a.times(b), whole(1), a.top * b.top, a.bottom * b.bottom)
 }

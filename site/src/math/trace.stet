@@ -17,6 +17,7 @@ pub fn recipes(route: Route, count: Size) -> Matrix {
   var weights = identity(route.start().height())
   proof identity_changes_nothing(weights, route.start())
   for i in 0..count {
+    // The weights make the matrix that the route has reached so far.
     invariant is_product(weights, route.start(), route.matrices[i])
 
     move = route.steps[i].move

@@ -12,6 +12,8 @@ proof fn columns_agree(a: Matrix, b: Matrix, end: Int) {
   column = end - 1
   columns_agree(a, b, column)
   (in_a, in_b) = (pivot_row(a, column, a.height()), pivot_row(b, column, b.height()))
+
+  // The argument is the same whichever matrix lacks the pivot.
   if in_a < 0 { free_column_agrees(a, b, column) }
   if in_b < 0 { free_column_agrees(b, a, column) }
   if in_a >= 0 and in_b >= 0 {
@@ -57,8 +59,8 @@ proof fn free_column_agrees(a: Matrix, b: Matrix, column: Int) {
     subtracts_column(a, column, row, values, a.width)
   }
 
-  prove a.sends_to_zero(values)
-  prove b.sends_to_zero(values)
+  // This is the one place that needs the matrices to be equivalent.
+  prove a.sends_to_zero(values) and b.sends_to_zero(values)
   prove every row in 0..a.height() { a.at(row, column) == b.at(row, column) } by {
     subtracts_column(a, column, row, values, a.width)
     subtracts_column(b, column, row, values, a.width)
@@ -150,7 +152,6 @@ proof fn equal_entries_make_equal_matrices(a: Matrix, b: Matrix) {
 
   prove every row in 0..a.height() { a.rows[row] == b.rows[row] } by {
     prove every column in 0..a.width { a.rows[row][column] == b.rows[row][column] } by {
-      prove a.at(row, column) == b.at(row, column)
       a.rows[row][column].equals_by_value(b.rows[row][column])
     }
   }

@@ -61,17 +61,10 @@ proof fn terms_add(s: Rational, a: Rational, t: Rational, b: Rational, x: Ration
   claim s.plus(a.times(x)).plus(t.plus(b.times(x))) == s.plus(t).plus(a.plus(b).times(x))
 
   (ax, bx) = (a.times(x), b.times(x))
-  prove a.plus(b).times(x) == ax.plus(bx) by {
-    laws.distributive(x, a, b)
-    laws.commutative(x, a.plus(b))
-    laws.commutative(x, a)
-    laws.commutative(x, b)
-  }
+  prove a.plus(b).times(x) == ax.plus(bx) by { laws.distributive(x, a, b) }
 
   laws.plus_is_associative(s.plus(ax), t, bx)
-  laws.plus_is_associative(s, ax, t)
   laws.commutative(ax, t)
-  laws.plus_is_associative(s, t, ax)
   laws.plus_is_associative(s.plus(t), ax, bx)
 }
 
@@ -98,27 +91,11 @@ proof fn move_keeps_null_space(before: Matrix, move: Move, after: Matrix, values
     if row != move.source() and row != move.target() {
       after.total(row, values, width) == before.total(row, values, width)
     }
-  } by {
-    totals_follow_move(before, move, after, row, values, width)
   }
 
   // This is where a factor of zero would break the proof.
   laws.zero_product(multiple_of(move), before.total(move.source(), values, width))
   laws.zero_and_one(before.total(move.target(), values, width))
-}
-
-pub proof fn later_values_are_ignored(
-  matrix: Matrix,
-  row: Int,
-  a: [Rational],
-  b: [Rational],
-  count: Int,
-) {
-  require 0 <= row < matrix.height(), 0 <= count <= matrix.width, count <= a.size, count <= b.size
-  require every i in 0..count { a[i] == b[i] }
-  claim matrix.total(row, a, count) == matrix.total(row, b, count)
-
-  if count > 0 { later_values_are_ignored(matrix, row, a, b, count - 1) }
 }
 
 // Giving the last column the value -1 moves each right-hand side over to the left.
@@ -131,7 +108,6 @@ proof fn solution_is_sent_to_zero(matrix: Matrix, values: [Rational]) {
     (matrix.total(row, extended, matrix.width) == whole(0))
       == (matrix.total(row, values, last) == matrix.at(row, last))
   } by {
-    later_values_are_ignored(matrix, row, values, extended, last)
     laws.zero_difference(matrix.total(row, values, last), matrix.at(row, last))
   }
 }

@@ -37,7 +37,6 @@ proof fn negation_cancels(entry: rational.Rational) {
     laws.zero_and_one(other)
   }
 
-  laws.zero_product(entry, whole(-1))
   laws.zero_difference(entry, entry)
   laws.zero_and_one(factor)
 }
@@ -46,8 +45,4 @@ proof fn pivot_column_is_reduced(before: Matrix, after: Matrix, column: Int, ran
   require is_reduced_before(before, column, rank), rank < before.height(), column < before.width
   require agree_before(before, after, column), is_lone_one(after, rank, column)
   claim is_reduced_before(after, column + 1, rank + 1)
-
-  prove every row in 0..rank { lead(after, row) == lead(before, row) }
-  prove after.at(rank, column) == whole(1)
-  prove lead(after, rank) == column
 }
