@@ -14,6 +14,7 @@ pub fn finish(edit route: Route) {
   claim is_reduced(route.end())
   claim route.continues(old route)
   claim terminates
+  claim never panics except ["deep recursion"]  // Stet's big integers are recursive.
 
   var rank: Size = 0
   width = route.end().width
