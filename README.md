@@ -33,7 +33,7 @@ rational numbers. The proofs build on the claims of Stet's big integers.
 | A move is refused just when it multiplies by zero, uses a row on itself, or names a row that isn't there. A refused move changes nothing. | math/move.stet, model/notebook.stet |
 | A legal move does what it says, and neither gains nor loses a solution. | math/matrix.stet |
 | From any matrix, the method comes to an end, in reduced row echelon form. | math/method.stet |
-| Every legal route ends at the same reduced matrix. The page never compares them: this is the theorem that the reduced form is unique. | math/echelon.stet, math/route.stet, model/notebook.stet |
+| Every legal route ends at the same reduced matrix. That rests on a proof that the reduced form is unique, and not on a check as the page runs. | math/echelon.stet, math/route.stet, model/notebook.stet |
 | A system is called impossible just when a row of its reduced matrix says that zero equals something else, and then the original has no solution. | math/outcome.stet |
 | A single solution solves the original system, and nothing else does. | math/outcome.stet |
 | A family's starting point solves the original system. Each free variable's direction changes no left side and no other free variable, and no two solutions agree on all the free variables. | math/outcome.stet |
