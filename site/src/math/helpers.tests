@@ -1,3 +1,5 @@
+import random { Rng }
+import ../model/grid { Side, max_side }
 import ./fraction { Fraction }
 import ./matrix { Matrix }
 import ./method { finish }
@@ -20,12 +22,78 @@ pub fn finished(start: Matrix) -> Route {
   worked
 }
 
-// Generated entries are small, so that zeros and dependent rows are common.
 pub type Small = Int where -2 <= it <= 3
-pub type Side = Int where 1 <= it <= 4
-pub data Sample { height: Side, unknowns: Side, entries: [[Small; 5]; 4] }
 
+// Stands for two systems, of any size that the page takes.
+pub data Sample {
+  height: Side,
+  unknowns: Side,
+  entries: [[Small; max_side + 1]; max_side],
+  seed: u32,
+}
+
+// A test that calls this is run on both of them.
 pub fn Sample.matrix(self) -> Matrix {
   width = @unknowns + 1
-  Matrix { width, rows: @entries[..@height].map(row => row[..width].map(entry => Fraction(entry))) }
+
+  // The first has small entries, so that zeros, ones and ties are common.
+  small = @entries[..@height].map(row => row[..width].map(entry => Fraction(entry)))
+  long = @typed().map(row => row.map(entry => entry.value))
+  Matrix { width, rows: each(small, long) }
+}
+
+// What a student might type, and its value, which is worked out without reading the text.
+pub data Typed { text: Text, value: Fraction }
+
+// The second has fractions and decimals of up to 12 digits. Such rows never depend on each other by
+// chance, so some are made from those above them, with or without a right side to match.
+pub fn Sample.typed(self) -> List<List<Typed>> {
+  var rng = random.stream(@seed, @height * max_side + @unknowns), rows = List<List<Typed>>()
+  for row in 0..@height {
+    var entries = List.filled_by(@unknowns + 1, _ => draw_entry(edit rng))
+    if row > 0 and rng.chance(0.25) {
+      dependent = combine(rows[rng.below(row)], rows[rng.below(row)])
+      copied = if rng.chance(0.3) { @unknowns } else { @unknowns + 1 }
+      for column, value in dependent[..copied] {
+        entries[column] = Typed { text: "{value}", value }
+      }
+    }
+
+    rows.push(entries)
+  }
+
+  rng.shuffle(edit rows)
+  rows
+}
+
+// The sum of two rows, or minus the first if that would be too long to enter.
+fn combine(a: [Typed], b: [Typed]) -> List<Fraction> {
+  sum = List.filled_by(a.size, i => a[i].value.plus(b[i].value))
+  if sum.all(entry => entry.digits() <= 12) { sum } else { a.map(entry => entry.value.negated()) }
+}
+
+pub fn draw_entry(edit rng: Rng) -> Typed {
+  top = if rng.chance(0.2) { 0 } else { draw_digits(edit rng) }
+  (unsigned, bottom) = match rng.below(3) {
+    0 => ("{top}", 1)
+    1 => {
+      below = draw_digits(edit rng)
+      ("{top}/{below}", below)
+    }
+    else => {
+      places = 1 + rng.below(11)
+      unit = 10.pow(places)
+      ("{top / unit}.{(top % unit).zero_pad(places)}", unit)
+    }
+  }
+
+  value = Fraction(top).times(Fraction(bottom).reciprocal())
+  if rng.chance(0.5) { return Typed { text: unsigned, value } }
+  Typed { text: "-{unsigned}", value: value.negated() }
+}
+
+// A positive number, which half of the time may have all 12 digits.
+fn draw_digits(edit rng: Rng) -> Int {
+  digits = if rng.chance(0.5) { 12 } else { 1 + rng.below(11) }
+  1 + rng.below(10.pow(digits) - 1)
 }

@@ -1,4 +1,4 @@
-import ./helpers { finished, matrix_of }
+import ./helpers { Sample, finished, matrix_of }
 
 fn solve(text: Str) -> Outcome { outcome_of(finished(matrix_of(text))) }
 
@@ -16,4 +16,19 @@ test "a free variable can come before a pivot, or between two" {
     Direction { free: 0, changes: numbers("1 0 0 0") },
     Direction { free: 2, changes: numbers("0 -2 1 0") },
   ])
+}
+
+test "the drawn systems of the largest size have every kind of outcome" {
+  var singles = 0, families = 0, impossible = 0, sums = 0
+  for seed in 0..40 {
+    sample = Sample { height: 6, unknowns: 6, entries: [[0; 7]; 6], seed: u32(seed) }
+    rows = sample.typed().map(row => row.map(entry => entry.value))
+    match outcome_of(finished(Matrix { width: 7, rows })) {
+      :single(_) => singles += 1
+      :family(_, _) => families += 1
+      :impossible => impossible += 1
+    }
+  }
+
+  expect singles >= 5 and families >= 5 and impossible >= 5
 }

@@ -1,10 +1,11 @@
 import ../math/helpers { Sample, Small, finished, matrix_of }
 import ../math/outcome { outcome_of }
+import ./grid { max_side }
 import ./notation { equation_text }
 
 test "any values for the free variables solve the original system" (
   sample: Sample,
-  chosen: [Small; 4],
+  chosen: [Small; max_side],
 ) {
   system = sample.matrix()
   var free_values = Map<Int, Int>()

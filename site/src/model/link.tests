@@ -1,26 +1,35 @@
 import ../math/fraction { Fraction }
 import ../math/helpers { Sample, Small, text_of }
 
-type Index = Int where 0 <= it <= 3
+type Index = Int where 0 <= it < max_side
+type Position = Int where 0 <= it <= 40
 
 type Deed =
-  | visit(Index, Index)
+  | visit(Index, Position)
   | finish
   | swap(Index, Index)
   | scale(Index, Small)
   | add(Index, Index, Small)
+  | add_long(Index, Index)
   | erase
 
 test "any notebook reads back from its link" (sample: Sample, deeds: [Deed; 8]) {
   var book = Notebook(sample.matrix())
-  third = Fraction(3).reciprocal()
+  (third, height) = (Fraction(3).reciprocal(), sample.height)
   for deed in deeds {
     match deed {
       :visit(attempt, position) => book.go_to(attempt % book.attempts.size, position)
       :finish => book.go_to(book.chosen, book.length())
-      :swap(first, second) => try_move(edit book, :swap(first, second))
-      :scale(row, factor) => try_move(edit book, :scale(row, third.times(Fraction(factor))))
-      :add(source, target, factor) => try_move(edit book, :add(source, target, Fraction(factor)))
+      :swap(first, second) => try_move(edit book, :swap(first % height, second % height))
+      :scale(row, factor) =>
+        try_move(edit book, :scale(row % height, third.times(Fraction(factor))))
+      :add(source, target, factor) =>
+        try_move(edit book, :add(source % height, target % height, Fraction(factor)))
+      :add_long(source, target) => {
+        // Like a factor that the page suggests, this can be far longer than an entry may be.
+        factor = book.matrix().rows[target % height][sample.unknowns]
+        try_move(edit book, :add(source % height, target % height, factor))
+      }
       :erase => if book.attempts.size > 1 { book.erase(1) }
     }
   }
@@ -52,6 +61,12 @@ test "a link that's damaged or breaks a rule is refused" {
       "1_2.0_0.0.1~0_add_0_0_-1",
       "1_2.0_0.0.1~0_swap_0_1",
       "1_2.0_0.0.1~9_scale_0_2",
+      "1_2.0_0.0.1~0_halve_0",
+      "1_2.0.0",
+      "1_2.0_x.0",
+      "1_2.0_-1.0",
+      "1_2~1_2~1_2~1_2~1_2~1_2~1_2.0_0.0",
+      "1_1000000000000.0_0.0",
     )
   ) is none
 }
