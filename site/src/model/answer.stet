@@ -1,5 +1,5 @@
 // Sets out an outcome so that a student can check it by hand.
-import ../math/fraction { Fraction }
+import ../math/fraction { Fraction, values_of }
 import ../math/matrix { Matrix, scaled }
 import ../math/outcome { Direction, Outcome, contradiction_in }
 import ../math/route { Route }
@@ -32,14 +32,58 @@ pub fn solution_with(outcome: Outcome, free_values: Map<Int, Int>) -> List<Fract
   solution
 }
 
-// Puts the values into each equation, as in "2(1) + (3) = 5". The totals are worked out afresh.
-pub fn substitutions(system: Matrix, values: [Fraction]) -> List<Text> {
+// An equation with values put in for its unknowns. The left side comes to `total`.
+pub data Substitution { left: List<Term>, total: Fraction, right: Fraction }
+
+pub fn Substitution.holds(self) -> Bool {
+  claim result == (@total.value() == @right.value())
+
+  proof @total.equals_by_value(@right)
+  @total == @right
+}
+
+// Reads like "2(1) + (3) = 5", and goes on with "≠ 4" if the equation asks for 4.
+pub fn Substitution.text(self) -> Text {
+  worked = "{sum_text(@left)} = {number_text(@total)}"
+  if @holds() { worked } else { "{worked} ≠ {number_text(@right)}" }
+}
+
+pub fn Substitution.mark(self) -> Text {
+  if @holds() { "✓" } else { "✗" }
+}
+
+// Puts the values into each equation. The totals are worked out afresh.
+pub fn substitutions(system: Matrix, values: [Fraction]) -> List<Substitution> {
+  require values.size == system.unknowns()
+  claim result.size == system.height()
+  claim every row, line in result {
+    line.total.value() == system.total(row, values_of(values), system.unknowns())
+      and line.right.value() == system.at(row, system.unknowns())
+  }
+
+  // A wrong answer never gets a full set of ticks, and a right one always does.
+  claim (every line in result { line.mark() == "✓" }) == system.is_solved_by(values_of(values))
+
   bracketed: List<Text> = values.map(value => "({number_text(value)})")
-  system.rows.map(row => {
-    var total = Fraction(0)
-    for i, value in values { total = total.plus(row[i].times(value)) }
-    "{sum_text(terms(row, bracketed))} = {number_text(total)}"
+  List.filled_by(system.height(), row => Substitution {
+    left: terms(system.rows[row], bracketed),
+    total: left_side(system, row, values),
+    right: system.rows[row][system.unknowns()],
   })
+}
+
+fn left_side(system: Matrix, row: Int, values: [Fraction]) -> Fraction {
+  proved require 0 <= row < system.height() and values.size == system.unknowns()
+  claim result.value() == system.total(row, values_of(values), values.size)
+
+  var total = Fraction(0)
+  for i, value in values {
+    invariant total.value() == system.total(row, values_of(values), i)
+
+    total = total.plus(system.rows[row][i].times(value))
+  }
+
+  total
 }
 
 // After `step` moves, `row` says that 0 equals `constant`. The lines add it up from original rows.

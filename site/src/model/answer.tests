@@ -12,8 +12,15 @@ test "any values for the free variables solve the original system" (
   for column, value in chosen { free_values[column] = value }
   values = solution_with(outcome_of(finished(system)), free_values) else return
   for i, line in substitutions(system, values) {
-    expect line.ends_with(" = {number_text(system.rows[i][system.unknowns()])}")
+    expect line.text().ends_with(" = {number_text(system.rows[i][system.unknowns()])}")
+    expect line.mark() == "✓"
   }
+}
+
+test "a wrong total is crossed, beside what it should have been" {
+  lines = substitutions(matrix_of("2 1 5; 1 -1 1/2"), [Fraction(1), Fraction(3)])
+  expect lines.map(line => "{line.text()} {line.mark()}")
+    == ["2(1) + (3) = 5 ✓", "(1) − (3) = −2 ≠ 1/2 ✗"]
 }
 
 test "just the impossible systems have a trace, and its lines add up" (sample: Sample) {

@@ -1,5 +1,5 @@
 .solved { color: var(--success); }
-.impossible { color: var(--destructive); }
+.impossible, .wrong { color: var(--destructive); }
 
 ul { margin: 0; padding: 0; list-style: none; }
 li { margin: 0; }
@@ -12,4 +12,3 @@ ul.answer { display: flex; flex-wrap: wrap; gap: 0 1.3em; }
 
 .check { display: grid; gap: 0.25rem; min-width: min(16rem, 100%); }
 .member, .substitutions { font-size: 1.15rem; overflow-wrap: anywhere; }
-.substitutions li::after { content: " ✓"; color: var(--success); }

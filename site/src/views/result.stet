@@ -88,7 +88,14 @@ view Check() {
 
   <p class="why">"Put back in the original equations:"</p>
   <ul class="substitutions math">
-    for i, line in substitutions(desk.system, values) key i { <li>{line}</li> }
+    for i, line in substitutions(desk.system, values) key i {
+      <li>
+        "{line.text()} "
+        <span class={if line.holds() { "solved" } else { "wrong" }}>
+          {line.mark()}
+        </span>
+      </li>
+    }
   </ul>
 }
 

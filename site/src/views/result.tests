@@ -10,7 +10,7 @@ test "a single solution is given at the end, and checked in the original equatio
   expect tab.is_visible("One solution")
   expect symbols(tab, ".answer") == ["(x,y,z)=(1,2,3)"]
   expect symbols(tab, ".substitutions li")
-    == ["2(1)+(2)−(3)=1", "(1)−(2)+2(3)=5", "−(1)+2(2)+(3)=6"]
+    == ["2(1)+(2)−(3)=1✓", "(1)−(2)+2(3)=5✓", "−(1)+2(2)+(3)=6✓"]
 }
 
 test "a family is written in its free variables, which can be tried out" {
@@ -20,7 +20,7 @@ test "a family is written in its free variables, which can be tried out" {
   expect symbols(tab, ".answer li") == ["x=1−z", "y=1+z", "zisfree"]
   tab.type("Value of z", "3")
   expect symbols(tab, ".member") == ["(x,y,z)=(−2,4,3)"]
-  expect symbols(tab, ".substitutions li")[0] == "(−2)+2(4)−(3)=3"
+  expect symbols(tab, ".substitutions li")[0] == "(−2)+2(4)−(3)=3✓"
 
   tab.click("Five unknowns")
   tab.click("Finish from here")
