@@ -41,7 +41,7 @@ pub fn scaled(row: [Fraction], factor: Fraction) -> Row {
   row.map(entry => factor.times(entry))
 }
 
-fn added(a: [Fraction], b: [Fraction]) -> Row {
+pub fn added(a: [Fraction], b: [Fraction]) -> Row {
   proved require a.size == b.size
   claim result.size == a.size
   claim every i in 0..a.size { result[i].value() == a[i].value().plus(b[i].value()) }

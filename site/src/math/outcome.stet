@@ -16,27 +16,38 @@ pub type Outcome =
 // How much each unknown changes when the free variable in column `free` goes up by one.
 pub data Direction { free: Size, changes: List<Fraction> }
 
+// Whether this is the right answer to the system, and the whole of it.
+pub spec fn Outcome.answers(self, system: Matrix) -> Bool {
+  match self {
+    :single(point) => every values: List<Rational> {
+      system.is_solved_by(values) == (values == values_of(point))
+    }
+    :family(point, directions) => is_family_of(system, point, directions)
+    :impossible => has_no_solution(system)
+  }
+}
+
+pub spec fn has_no_solution(system: Matrix) -> Bool {
+  every values: List<Rational> { not system.is_solved_by(values) }
+}
+
+// family.stet shows from this that the family has every solution, and nothing else.
+pub spec fn is_family_of(system: Matrix, point: [Fraction], directions: [Direction]) -> Bool {
+  system.is_solved_by(values_of(point))
+    and directions.size > 0
+    and (every direction in directions { keeps_left_sides(system, direction) })
+    and is_decided_by(system, directions)
+    and are_independent(directions)
+    and every direction in directions { point[direction.free].value() == whole(0) }
+}
+
 // These claims are about the system that the route started from.
 pub fn outcome_of(route: Route) -> Outcome {
   proved require is_reduced(route.end())
   spec system = route.start()
+  claim result.answers(system)
   claim (result is :impossible) == has_contradiction(route.end())
-  claim if result is :impossible {
-    every values: List<Rational> { not system.is_solved_by(values) }
-  }
-
-  claim if result is :single(point) {
-    every values: List<Rational> { system.is_solved_by(values) == (values == values_of(point)) }
-  }
-
-  claim if result is :family(point, directions) {
-    system.is_solved_by(values_of(point))
-      and directions.size > 0
-      and (every direction in directions { keeps_left_sides(system, direction) })
-      and is_decided_by(system, directions)
-      and are_independent(directions)
-      and every direction in directions { point[direction.free].value() == whole(0) }
-  }
+  claim (result is :impossible) == has_no_solution(system)
 
   reduced = route.end()
   prove every values: List<Rational> {

@@ -1,7 +1,9 @@
 // Sets out an outcome so that a student can check it by hand.
+import ../math/family { have_size, member }
 import ../math/fraction { Fraction, values_of }
-import ../math/matrix { Matrix, scaled }
-import ../math/outcome { Direction, Outcome, contradiction_in }
+import ../math/matrix { Matrix, added, scaled }
+import ../math/outcome { Direction, Outcome, contradiction_in, has_no_solution, is_family_of }
+import ../math/rational { Rational, whole }
 import ../math/route { Route }
 import ../math/trace { recipes }
 import ./commentary { Line }
@@ -21,15 +23,52 @@ pub fn expression_for(unknown: Size, point: [Fraction], directions: [Direction])
 
 // The solution that has these values for the free variables, by column. Any that's left out is 0.
 pub fn solution_with(outcome: Outcome, free_values: Map<Int, Int>) -> List<Fraction>? {
+  claim (result is none) == (outcome is :impossible)
+  claim every system: Matrix {
+    if outcome.answers(system) and result is some(values) {
+      system.is_solved_by(values_of(values)) and has_choices(values, outcome, free_values)
+    }
+  }
+
   if outcome is :single(point) { return point }
   :family(base, directions) = outcome else return none
+  spec amounts = directions.map(direction => whole(free_values.get(direction.free) else 0))
   var solution = base
-  for direction in directions {
+  for done, direction in directions {
+    invariant if have_size(directions, base.size) {
+      values_of(solution) == member(base, directions, amounts, done)
+    }
+
     amount = Fraction(free_values.get(direction.free) else 0)
-    for i, change in direction.changes { solution[i] = solution[i].plus(amount.times(change)) }
+    solution = go_along(solution, direction, amount)
+  }
+
+  prove every system: Matrix {
+    if is_family_of(system, base, directions) {
+      system.is_solved_by(values_of(solution)) and has_choices(solution, outcome, free_values)
+    }
+  } by {
+    family.every_member_is_a_solution(system, base, directions, amounts)
+    prove have_size(directions, base.size)
   }
 
   solution
+}
+
+// Each free variable has the value that was asked for.
+pub spec fn has_choices(values: [Fraction], outcome: Outcome, free_values: Map<Int, Int>) -> Bool {
+  :family(_, directions) = outcome else return true
+  every direction in directions {
+    direction.free < values.size
+      and values[direction.free].value() == whole(free_values.get(direction.free) else 0)
+  }
+}
+
+fn go_along(from: [Fraction], direction: Direction, amount: Fraction) -> List<Fraction> {
+  require direction.changes.size == from.size
+  claim values_of(result) == family.moved(values_of(from), direction.changes, amount.value())
+
+  added(from, scaled(direction.changes, amount))
 }
 
 // An equation with values put in for its unknowns. The left side comes to `total`.

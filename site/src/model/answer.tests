@@ -17,6 +17,15 @@ test "any values for the free variables solve the original system" (
   }
 }
 
+test "each free variable gets the value that was chosen for its column, or else 0" {
+  answer = outcome_of(finished(matrix_of("0 1 2 -1/2 5")))
+  var free_values = Map<Int, Int>()
+  free_values[1] = 9  // This column has the pivot, so it can't be chosen.
+  free_values[2] = 3
+  free_values[3] = -1
+  expect solution_with(answer, free_values) == matrix_of("0 -3/2 3 -1").rows[0]
+}
+
 test "a wrong total is crossed, beside what it should have been" {
   lines = substitutions(matrix_of("2 1 5; 1 -1 1/2"), [Fraction(1), Fraction(3)])
   expect lines.map(line => "{line.text()} {line.mark()}")

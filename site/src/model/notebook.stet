@@ -51,7 +51,11 @@ pub fn Notebook.last_step(self) -> read Step? { @route().steps[..@position].last
 
 pub fn Notebook.next_step(self) -> read Step? { @route().steps.get(@position) }
 
-pub fn Notebook.outcome(self) -> Outcome { outcome_of(@route()) }
+pub fn Notebook.outcome(self) -> Outcome {
+  claim result.answers(@system())
+
+  outcome_of(@route())
+}
 
 // A position past either end of the route stops at that end.
 pub fn Notebook.go_to(edit self, attempt: Size, position: Int) {
