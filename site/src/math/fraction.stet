@@ -1,5 +1,6 @@
 // Exact fractions of any size.
 import big { Integer }
+import ./laws
 import ./rational { Rational, gcd, is_in_lowest_terms, ratio, whole }
 
 pub type Fraction { pub readonly top: Integer, pub readonly bottom: Integer }
@@ -51,7 +52,11 @@ pub fn Fraction.is_one(self) -> Bool {
 
 pub fn Fraction.is_whole(self) -> Bool { @bottom.to_int() == 1 }
 
-pub fn Fraction.is_negative(self) -> Bool { @top.negative }
+pub fn Fraction.is_negative(self) -> Bool {
+  claim result == (@value().top < 0)
+
+  @top.sign() < 0
+}
 
 // The length of the top or the bottom, whichever is longer.
 pub fn Fraction.digits(self) -> Int { max(@top.abs().decimal().size, @bottom.decimal().size) }
@@ -75,6 +80,10 @@ pub fn Fraction.negated(self) -> Fraction {
 }
 
 pub fn Fraction.abs(self) -> Fraction {
+  claim result.value().top >= 0
+  claim @value() == if @is_negative() { result.value().times(whole(-1)) } else { result.value() }
+
+  proof laws.double_negation(@value())
   if @is_negative() { @negated() } else { self }
 }
 

@@ -82,3 +82,11 @@ pub proof fn plus_cancels(a: Rational, b: Rational, c: Rational) {
   zero_and_one(a)
   zero_and_one(b)
 }
+
+pub proof fn double_negation(a: Rational) {
+  claim a.times(whole(-1)).times(whole(-1)) == a
+
+  times_is_associative(a, whole(-1), whole(-1))
+  rational.are_reciprocals(whole(-1), whole(-1))
+  zero_and_one(a)
+}

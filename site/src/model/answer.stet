@@ -1,21 +1,96 @@
 // Sets out an outcome so that a student can check it by hand.
-import ../math/family { have_size, member }
+import ../math/family { free_part, have_size, member }
 import ../math/fraction { Fraction, values_of }
+import ../math/laws
 import ../math/matrix { Matrix, added, scaled }
 import ../math/outcome { Direction, Outcome, contradiction_in, has_no_solution, is_family_of }
 import ../math/rational { Rational, whole }
 import ../math/route { Route }
 import ../math/trace { recipes }
 import ./commentary { Line }
-import ./notation { Term, number_text, row_name, sum_text, terms, unknown_names }
+import ./notation { Key, Term, number_text, row_name, sum_text, terms, unknown_names }
+
+part proofs/answer
+
+// A formula for each unknown of a family, or none if it's free.
+pub fn formulas(point: [Fraction], directions: [Direction]) -> List<List<Term>?> {
+  claim result.size == point.size
+  claim every unknown, formula in result {
+    (formula is none) == any direction in directions { direction.free == unknown }
+  }
+
+  // The formulas are true of every solution, and of nothing else.
+  claim every system: Matrix {
+    every key: Key {
+      if is_family_of(system, point, directions) and key.names == unknown_names(point.size) {
+        system.is_solved_by(key.values) == are_true(result, key)
+      }
+    }
+  }
+
+  names = unknown_names(point.size)
+  var written = List<List<Term>?>()
+  for unknown in 0..point.size {
+    invariant written.size == unknown
+    invariant every done, formula in written {
+      is_formula_for(done, formula, point, directions, names)
+    }
+
+    is_free = directions.any(direction => direction.free == unknown)
+    written.push(if is_free { none } else { expression_for(unknown, point, directions, names) })
+  }
+
+  prove every system: Matrix {
+    every key: Key {
+      if is_family_of(system, point, directions) and key.names == names {
+        system.is_solved_by(key.values) == are_true(written, key)
+      }
+    }
+  } by {
+    formulas_describe_the_solutions(system, point, directions, written, key)
+  }
+
+  written
+}
+
+pub spec fn are_true(written: [List<Term>?], key: Key) -> Bool {
+  every unknown, formula in written {
+    if formula is some(sum) { key.values.get(unknown) == key.evaluate(sum) }
+  }
+}
 
 // An unknown in terms of the free variables, such as "1 − 2z".
-pub fn expression_for(unknown: Size, point: [Fraction], directions: [Direction]) -> List<Term> {
-  names = unknown_names(point.size)
+fn expression_for(
+  unknown: Size,
+  point: [Fraction],
+  directions: [Direction],
+  names: [Text],
+) -> List<Term> {
+  proved require unknown < point.size and names.size == point.size
+  claim gives_member(result, unknown, point, directions, names)
+
   var coefficients: List<Fraction> = [point[unknown]], free_names: List<Text> = [""]
-  for direction in directions {
+  for done, direction in directions {
+    invariant coefficients.size == done + 1 and free_names.size == done + 1
+    invariant coefficients[0] == point[unknown] and free_names[0] == ""
+    invariant every i in 0..done {
+      directions[i].changes.get(unknown) == coefficients[i + 1]
+        and names.get(directions[i].free) == free_names[i + 1]
+    }
+
     coefficients.push(direction.changes[unknown])
     free_names.push(names[direction.free])
+  }
+
+  prove every key: Key {
+    if have_size(directions, point.size) and key.names == names {
+      key.combine(coefficients, free_names, free_names.size)
+        == member(point, directions, free_part(key.values, directions), directions.size)[unknown]
+    }
+  } by {
+    terms_follow_directions(
+      key, unknown, point, directions, coefficients, free_names, directions.size,
+    )
   }
 
   terms(coefficients, free_names)

@@ -1,6 +1,7 @@
 import ../math/helpers { Sample, Small, finished, matrix_of }
 import ../math/outcome { outcome_of }
 import ./grid { max_side }
+import ./reader { expect_to_solve, read_sum }
 import ./notation { equation_text }
 
 test "any values for the free variables solve the original system" (
@@ -15,6 +16,22 @@ test "any values for the free variables solve the original system" (
     expect line.text().ends_with(" = {number_text(system.rows[i][system.unknowns()])}")
     expect line.mark() == "✓"
   }
+}
+
+test "a family's formulas, read back from their text, solve the original system" (sample: Sample) {
+  system = sample.matrix()
+  :family(point, directions) = outcome_of(finished(system)) else return
+  names = unknown_names(point.size)
+  written = formulas(point, directions)
+  texts = List.filled_by(names.size, i => written[i].map(sum => sum_text(sum)) else names[i])
+  expect_to_solve(texts.map(text => read_sum(text, names)), system)
+}
+
+test "a formula leaves out its zeros, unless it has nothing else" {
+  :family(point, directions) =
+    outcome_of(finished(matrix_of("2 0 0 1 0; 0 1 0 0 0; 0 0 1 -1 -1"))) else panic("w is free")
+  expect formulas(point, directions).map(formula => formula.map(sum => sum_text(sum)) else "free")
+    == ["−(1/2)w", "0", "−1 + w", "free"]
 }
 
 test "each free variable gets the value that was chosen for its column, or else 0" {

@@ -1,6 +1,10 @@
 // Writes rows, equations and moves the way a textbook does.
 import ../math/fraction { Fraction }
+import ../math/laws
 import ../math/move { Move }
+import ../math/rational { Rational, whole }
+
+part proofs/notation
 
 const letters: List<Text> = ["x", "y", "z", "w"]
 const subscripts: List<Text> = ["₁", "₂", "₃", "₄", "₅", "₆"]
@@ -8,7 +12,51 @@ const subscripts: List<Text> = ["₁", "₂", "₃", "₄", "₅", "₆"]
 // One term of a sum, such as "− 2y". It has no magnitude where a 1 would go unwritten.
 pub data Term { sign: Text, magnitude: Fraction?, name: Text, is_first: Bool }
 
+// The number that a reader sees in a term's sign and magnitude.
+pub spec fn Term.coefficient(self) -> Rational {
+  size = match @magnitude {
+    some(number) => number.value()
+    none => whole(1)
+  }
+
+  if @sign == "−" { size.times(whole(-1)) } else { size }
+}
+
+// Says what some names stand for.
+pub spec data Key { names: List<Text>, values: List<Rational> }
+  where values.size == names.size and can_be_told_apart(names)
+
+pub spec fn can_be_told_apart(names: [Text]) -> Bool {
+  every i, name in names {
+    name != "" and every earlier in 0..i { names[earlier] != name }
+  }
+}
+
+// A term with no name is a constant, so the empty name stands for 1.
+pub spec fn Key.value_of(self, name: Str) -> Rational {
+  if name == "" { return whole(1) }
+  at = @names.find_where(other => other == name) else return whole(0)
+  @values[at]
+}
+
+// What a written sum comes to.
+pub spec fn Key.evaluate(self, sum: [Term]) -> Rational {
+  last = sum.last() else return whole(0)
+  @evaluate(sum[..sum.size - 1]).plus(last.coefficient().times(@value_of(last.name)))
+}
+
+// The first `count` coefficients, each multiplied by its name's value, and added up.
+pub spec fn Key.combine(self, coefficients: [Fraction], names: [Text], count: Int) -> Rational {
+  require 0 <= count <= names.size <= coefficients.size
+
+  if count == 0 { return whole(0) }
+  last = count - 1
+  @combine(coefficients, names, last).plus(coefficients[last].value().times(@value_of(names[last])))
+}
+
 pub fn unknown_names(count: Size) -> List<Text> {
+  claim result.size == count and can_be_told_apart(result)
+
   if count <= letters.size { letters[..count] } else { subscripts[..count].map(n => "x{n}") }
 }
 
@@ -16,8 +64,18 @@ pub fn row_name(row: Int) -> Text { "R{subscripts[row]}" }
 
 // Has a place for each coefficient, so that sums can be lined up. A zero's place is empty.
 pub fn aligned_terms(coefficients: [Fraction], names: [Text]) -> List<Term?> {
+  require 0 < names.size <= coefficients.size
+  claim result.size == names.size
+  claim every i, place in result { shows(place, coefficients[i], names[i]) }
+
   var places = List<Term?>(), is_first = true
   for i, name in names {
+    invariant places.size == i
+      and every done, place in places { shows(place, coefficients[done], names[done]) }
+    invariant if is_first {
+      every done in 0..i { coefficients[done].is_zero() }
+    }
+
     coefficient = coefficients[i]
     if coefficient.is_zero() {
       places.push(none)
@@ -39,8 +97,31 @@ pub fn aligned_terms(coefficients: [Fraction], names: [Text]) -> List<Term?> {
   places
 }
 
+// Only a zero may go without its term or its name.
+pub spec fn shows(place: Term?, coefficient: Fraction, name: Str) -> Bool {
+  term = place else return coefficient.is_zero()
+  term.coefficient() == coefficient.value() and (term.name == name or coefficient.is_zero())
+}
+
 pub fn terms(coefficients: [Fraction], names: [Text]) -> List<Term> {
-  aligned_terms(coefficients, names).filter_map(place => place)
+  require 0 < names.size <= coefficients.size
+  claim every key: Key {
+    key.evaluate(result) == key.combine(coefficients, names, names.size)
+  }
+
+  places = aligned_terms(coefficients, names)
+  var sum = List<Term>()
+  for i, place in places {
+    invariant every key: Key { key.evaluate(sum) == key.combine(coefficients, names, i) }
+
+    spec before = sum
+    if place is some(term) { sum.push(term) }
+    prove every key: Key { key.evaluate(sum) == key.combine(coefficients, names, i + 1) } by {
+      place_adds_its_term(key, before, place, coefficients[i], names[i], sum)
+    }
+  }
+
+  sum
 }
 
 pub fn number_text(number: Fraction) -> Text { "{number}".replace("-", "−") }

@@ -1,5 +1,6 @@
-import ../math/helpers { matrix_of }
+import ../math/helpers { Sample, matrix_of }
 import ../math/numerals { parse }
+import ./reader { read_sum }
 
 fn written(row: Str) -> Text { equation_text(matrix_of(row).rows[0]) }
 
@@ -9,6 +10,18 @@ test written {
   "0 0 3/4"      => "0 = 3/4"
   "1 0 0 0 -7 0" => "x₁ − 7x₅ = 0"
 }
+
+test "any equation reads back from its text" (sample: Sample) {
+  for row in sample.matrix().rows {
+    (left, right) = equation_text(row).cut('=')
+    expect read_sum(left, unknown_names(sample.unknowns)) == row[..sample.unknowns] + [Fraction(0)]
+    expect parse(try right) == row[sample.unknowns]
+  }
+}
+
+expect unknown_names(4).join(" ") == "x y z w"
+expect unknown_names(6).join(" ") == "x₁ x₂ x₃ x₄ x₅ x₆"
+expect List.filled_by(6, row => row_name(row)).join(" ") == "R₁ R₂ R₃ R₄ R₅ R₆"
 
 expect sum_text(terms([parse("1"), parse("-1")], ["", "z"])) == "1 − z"
 

@@ -3,7 +3,7 @@ import ../desk
 import ../geometry/frame { free_range }
 import ../math/fraction { Fraction }
 import ../math/outcome { Direction }
-import ../model/answer { expression_for, first_contradiction, substitutions }
+import ../model/answer { first_contradiction, formulas, substitutions }
 import ../model/notation { unknown_names }
 import ./symbols { Number, Sum, Working }
 
@@ -32,14 +32,10 @@ view Family(point: [Fraction], directions: [Direction]) {
   <div class="prose">
     <h3 class="eyebrow solved">"A family of solutions"</h3>
     <ul class="answer math">
-      for unknown, name in @names key unknown {
+      for unknown, formula in formulas(point, directions) key unknown {
         <li>
-          <i>{name}</i>
-          if directions.any(direction => direction.free == unknown) {
-            " is free"
-          } else {
-            " = " <Sum terms={expression_for(unknown, point, directions)}/>
-          }
+          <i>{@names[unknown]}</i>
+          if formula is some(sum) { " = " <Sum terms={sum}/> } else { " is free" }
         </li>
       }
     </ul>

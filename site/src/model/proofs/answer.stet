@@ -1,0 +1,88 @@
+// Why what's set out for the student says what the outcome does.
+part of answer
+
+// Whatever the free variables are, the sum comes to this unknown's value in their member.
+spec fn gives_member(
+  sum: [Term],
+  unknown: Int,
+  point: [Fraction],
+  directions: [Direction],
+  names: [Text],
+) -> Bool {
+  0 <= unknown < point.size and every key: Key {
+    if have_size(directions, point.size) and key.names == names {
+      key.evaluate(sum)
+        == member(point, directions, free_part(key.values, directions), directions.size)[unknown]
+    }
+  }
+}
+
+spec fn is_formula_for(
+  unknown: Int,
+  formula: List<Term>?,
+  point: [Fraction],
+  directions: [Direction],
+  names: [Text],
+) -> Bool {
+  (formula is none) == (any direction in directions { direction.free == unknown })
+    and if formula is some(sum) { gives_member(sum, unknown, point, directions, names) }
+}
+
+proof fn terms_follow_directions(
+  key: Key,
+  unknown: Int,
+  point: [Fraction],
+  directions: [Direction],
+  coefficients: [Fraction],
+  names: [Text],
+  count: Int,
+) {
+  require have_size(directions, point.size), key.names.size == point.size, 0 <= unknown < point.size
+  require 0 <= count <= directions.size,
+    coefficients.size == directions.size + 1,
+    names.size == directions.size + 1
+  require coefficients[0] == point[unknown], names[0] == ""
+  require every i, direction in directions {
+    coefficients[i + 1] == direction.changes[unknown] and names[i + 1] == key.names[direction.free]
+  }
+
+  claim key.combine(coefficients, names, count + 1)
+    == member(point, directions, free_part(key.values, directions), count)[unknown]
+
+  if count == 0 {
+    laws.zero_and_one(point[unknown].value())
+  } else {
+    free = directions[count - 1].free
+    terms_follow_directions(key, unknown, point, directions, coefficients, names, count - 1)
+    prove key.value_of(names[count]) == key.values[free]
+    laws.commutative(coefficients[count].value(), key.values[free])
+  }
+}
+
+proof fn formulas_describe_the_solutions(
+  system: Matrix,
+  point: [Fraction],
+  directions: [Direction],
+  written: [List<Term>?],
+  key: Key,
+) {
+  require is_family_of(system, point, directions),
+    key.names.size == point.size,
+    written.size == point.size
+  require every unknown, formula in written {
+    is_formula_for(unknown, formula, point, directions, key.names)
+  }
+
+  claim system.is_solved_by(key.values) == are_true(written, key)
+
+  amounts = free_part(key.values, directions)
+  values = member(point, directions, amounts, directions.size)
+  family.every_member_is_a_solution(system, point, directions, amounts)
+  family.members_are_just_the_solutions(system, point, directions, key.values)
+  prove every unknown, formula in written {
+    values[unknown] == match formula {
+      some(sum) => key.evaluate(sum)
+      none => key.values[unknown]
+    }
+  }
+}
