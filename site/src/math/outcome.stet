@@ -2,7 +2,7 @@
 import ./echelon { is_reduced, lead }
 import ./fraction { Fraction, values_of }
 import ./laws
-import ./matrix { Matrix, solutions_are_kept }
+import ./matrix { Matrix, are_equivalent, solutions_are_kept }
 import ./rational { Rational, whole }
 import ./route { Route }
 
@@ -66,6 +66,19 @@ pub fn outcome_of(route: Route) -> Outcome {
   proof last_column_solves(reduced, values_of(point))
   proof free_variables_decide(reduced, directions)
   if directions.is_empty() { :single(point) } else { :family(point, directions) }
+}
+
+// A row says that zero equals something else, at some step, just when the system has no solution.
+pub proof fn contradictions_show_impossibility(route: Route) {
+  require is_reduced(route.end())
+  claim if has_no_solution(route.start()) { has_contradiction(route.end()) }
+  claim every stage in route.matrices {
+    if has_contradiction(stage) { has_no_solution(route.start()) }
+  } by {
+    contradiction_rules_out(route.start(), stage)
+  }
+
+  if not has_contradiction(route.end()) { has_a_solution(route.start(), route.end()) }
 }
 
 // Whether this row says that zero equals something else.

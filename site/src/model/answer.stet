@@ -1,13 +1,16 @@
 // Sets out an outcome so that a student can check it by hand.
+import ../math/echelon { is_reduced }
 import ../math/family { free_part, have_size, member }
 import ../math/fraction { Fraction, values_of }
 import ../math/laws
 import ../math/matrix { Matrix, added, scaled }
-import ../math/outcome { Direction, Outcome, contradiction_in, has_no_solution, is_family_of }
+import ../math/outcome {
+  Direction, Outcome, contradiction_in, has_contradiction, has_no_solution, is_family_of,
+}
 import ../math/rational { Rational, whole }
 import ../math/route { Route }
-import ../math/trace { recipes }
-import ./commentary { Line }
+import ../math/trace { column_of, recipes }
+import ./commentary { Line, add_up, column_sum }
 import ./notation { Key, Term, number_text, row_name, sum_text, terms, unknown_names }
 
 part proofs/answer
@@ -203,18 +206,68 @@ fn left_side(system: Matrix, row: Int, values: [Fraction]) -> Fraction {
 // After `step` moves, `row` says that 0 equals `constant`. The lines add it up from original rows.
 pub data Contradiction { step: Size, row: Size, constant: Fraction, lines: List<Line> }
 
+// Anyone can check this with just the original system, without trusting the route.
+pub spec fn Contradiction.refutes(self, system: Matrix) -> Bool {
+  total = @lines.last() else return false
+  are_multiples(@lines[..@lines.size - 1], system)
+    and add_up(@lines)
+    and total.row.size == system.width
+    and (every column in 0..system.unknowns() { total.row[column].value() == whole(0) })
+    and total.row[system.unknowns()] == @constant
+    and @constant.value() != whole(0)
+}
+
+pub spec fn are_multiples(lines: [Line], system: Matrix) -> Bool {
+  every line in lines {
+    any row in 0..system.height() { line.is_multiple_of(system, row) }
+  }
+}
+
 // The first is the one to show, since the moves after it only bring in fractions.
 pub fn first_contradiction(route: Route) -> Contradiction? {
+  proved require is_reduced(route.end())
+  claim (result is not none) == has_no_solution(route.start())
+  claim if result is some(found) { found.refutes(route.start()) }
+
+  // It's where the page says that it is, and no earlier step has one.
+  claim if result is some(found) {
+    found.step < route.matrices.size
+      and found.row < route.matrices[found.step].height()
+      and found.lines.last()?.row == route.matrices[found.step].rows[found.row]
+      and every earlier in 0..found.step { not has_contradiction(route.matrices[earlier]) }
+  }
+
+  proof outcome.contradictions_show_impossibility(route)
   step = try route.matrices.find_where(matrix => contradiction_in(matrix) is not none)
   row = try contradiction_in(route.matrices[step])
   impossible = route.matrices[step].rows[row]
-  var lines = List<Line>()
-  for original, weight in recipes(route, step).rows[row] {
-    if not weight.is_zero() {
-      lines.push(commentary.multiple(route.start(), original, weight))
-    }
+  var lines = multiples(route.start(), recipes(route, step), row)
+  spec above = lines
+  lines.push(Line { label: terms([Fraction(1)], ["total"]), row: impossible, is_result: true })
+  prove lines[..lines.size - 1] == above
+  prove every column in 0..impossible.size {
+    impossible[column].value() == route.matrices[step].at(row, column)
   }
 
-  lines.push(Line { label: terms([Fraction(1)], ["total"]), row: impossible, is_result: true })
+  prove add_up(lines)
   Contradiction { step, row, constant: impossible[impossible.size - 1], lines }
+}
+
+// Multiplies each of the system's rows by its weight in this row of `weights`, unless that's 0.
+fn multiples(system: Matrix, weights: Matrix, row: Size) -> List<Line> {
+  proved require weights.width == system.height() and row < weights.height()
+  claim are_multiples(result, system)
+  claim are_weighted(result, system, weights, row, weights.width)
+
+  var lines = List<Line>()
+  for original, weight in weights.rows[row] {
+    invariant are_multiples(lines, system)
+    invariant are_weighted(lines, system, weights, row, original)
+
+    spec before = lines
+    if not weight.is_zero() { lines.push(commentary.multiple(system, original, weight)) }
+    proof weight_adds_its_line(before, lines, system, weights, row, original)
+  }
+
+  lines
 }

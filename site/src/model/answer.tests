@@ -1,8 +1,9 @@
 import ../math/helpers { Sample, Small, finished, matrix_of }
 import ../math/outcome { outcome_of }
 import ./grid { max_side }
-import ./reader { expect_to_solve, read_sum }
 import ./notation { equation_text }
+import ./notebook { Notebook }
+import ./reader { expect_to_refute, expect_to_solve, read_sum }
 
 test "any values for the free variables solve the original system" (
   sample: Sample,
@@ -59,6 +60,22 @@ test "just the impossible systems have a trace, and its lines add up" (sample: S
     for line in lines[..lines.size - 1] { total = total.plus(line.row[column]) }
     expect total == expected
   }
+}
+
+test "a trace, read back from its text, refutes the system after a student's move" (
+  sample: Sample,
+) {
+  system = sample.matrix()
+  var book = Notebook(system)
+  book.play(
+    if system.height() > 1 { :add(1, 0, Fraction(7).reciprocal()) } else { :scale(0, Fraction(7)) }
+  )
+  lines = (first_contradiction(book.route()) else return).lines
+  expect_to_refute(
+    lines.map(line => sum_text(line.label)),
+    lines.map(line => equation_text(line.row)),
+    system,
+  )
 }
 
 test "a trace names the rows as they were entered, and leaves out the innocent" {

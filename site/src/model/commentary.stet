@@ -2,6 +2,7 @@
 import ../math/fraction { Fraction }
 import ../math/matrix { Matrix, Row, scaled }
 import ../math/move { Move }
+import ../math/rational { Rational, whole }
 import ../math/route { Pivot }
 import ./notation { Term, number_text, row_name, terms, unknown_names }
 
@@ -52,7 +53,36 @@ pub fn working(before: Matrix, move: Move) -> List<Line> {
   }
 }
 
+// The label is a number times this row's name, and the equation is that number times this row.
+pub spec fn Line.is_multiple_of(self, matrix: Matrix, row: Int) -> Bool {
+  0 <= row < matrix.height()
+    and not @is_result
+    and @row.size == matrix.width
+    and @label is [term]
+    and term.name == row_name(row)
+    and term.coefficient() != whole(0)
+    and every column, entry in @row {
+      entry.value() == term.coefficient().times(matrix.at(row, column))
+    }
+}
+
+// The last line is ruled off, and in each column it has the sum of the lines above it.
+pub spec fn add_up(lines: [Line]) -> Bool {
+  total = lines.last() else return false
+  total.is_result and every column, entry in total.row {
+    entry.value() == column_sum(lines[..lines.size - 1], column)
+  }
+}
+
+pub spec fn column_sum(lines: [Line], column: Int) -> Rational {
+  last = lines.last() else return whole(0)
+  column_sum(lines[..lines.size - 1], column).plus(last.row.get(column)?.value() else whole(0))
+}
+
 pub fn multiple(before: Matrix, row: Size, factor: Fraction) -> Line {
+  proved require row < before.height() and not factor.is_zero()
+  claim result.is_multiple_of(before, row) and result.label[0].coefficient() == factor.value()
+
   Line {
     label: terms([factor], [row_name(row)]),
     row: scaled(before.rows[row], factor),

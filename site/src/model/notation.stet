@@ -109,10 +109,16 @@ pub fn terms(coefficients: [Fraction], names: [Text]) -> List<Term> {
     key.evaluate(result) == key.combine(coefficients, names, names.size)
   }
 
+  claim if names.size == 1 and not coefficients[0].is_zero() {
+    result is [term] and shows(term, coefficients[0], names[0])
+  }
+
   places = aligned_terms(coefficients, names)
   var sum = List<Term>()
   for i, place in places {
     invariant every key: Key { key.evaluate(sum) == key.combine(coefficients, names, i) }
+    invariant if i == 0 { sum.size == 0 }
+    invariant if i == 1 and places[0] is some(first) { sum == [first] }
 
     spec before = sum
     if place is some(term) { sum.push(term) }

@@ -1,6 +1,6 @@
 import ../math/helpers { Sample, matrix_of }
 import ../math/numerals { parse }
-import ./reader { read_sum }
+import ./reader { read_equation }
 
 fn written(row: Str) -> Text { equation_text(matrix_of(row).rows[0]) }
 
@@ -13,9 +13,7 @@ test written {
 
 test "any equation reads back from its text" (sample: Sample) {
   for row in sample.matrix().rows {
-    (left, right) = equation_text(row).cut('=')
-    expect read_sum(left, unknown_names(sample.unknowns)) == row[..sample.unknowns] + [Fraction(0)]
-    expect parse(try right) == row[sample.unknowns]
+    expect read_equation(equation_text(row), unknown_names(sample.unknowns)) == row
   }
 }
 

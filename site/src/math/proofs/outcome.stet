@@ -35,11 +35,61 @@ spec fn is_read_from(matrix: Matrix, column: Int, values: [Rational]) -> Bool {
     and every unknown in 0..values.size { is_entry_for(matrix, column, unknown, values[unknown]) }
 }
 
-proof fn contradiction_has_no_solution(reduced: Matrix, row: Int) {
-  require is_reduced(reduced), 0 <= row < reduced.height(), is_contradiction(reduced, row)
-  claim every values: List<Rational> { not reduced.is_solved_by(values) } by {
-    echelon.only_the_lead_counts(reduced, row, values, reduced.unknowns())
+proof fn contradiction_has_no_solution(matrix: Matrix, row: Int) {
+  require 0 <= row < matrix.height(), is_contradiction(matrix, row)
+  claim every values: List<Rational> { not matrix.is_solved_by(values) } by {
+    if values.size == matrix.unknowns() {
+      zeros_add_up_to_zero(matrix, row, values, matrix.unknowns())
+    }
   }
+}
+
+proof fn zeros_add_up_to_zero(matrix: Matrix, row: Int, values: [Rational], count: Int) {
+  require 0 <= row < matrix.height(), 0 <= count <= matrix.width, count <= values.size
+  require every column in 0..count { matrix.at(row, column) == whole(0) }
+  claim matrix.total(row, values, count) == whole(0)
+
+  if count == 0 { return }
+  zeros_add_up_to_zero(matrix, row, values, count - 1)
+  laws.zero_and_one(values[count - 1])
+  laws.zero_and_one(whole(0))
+}
+
+proof fn contradiction_rules_out(system: Matrix, stage: Matrix) {
+  require are_equivalent(system, stage), has_contradiction(stage)
+  claim has_no_solution(system)
+
+  if contradiction_in(stage) is some(row) { contradiction_has_no_solution(stage, row) }
+  prove every values: List<Rational> { not system.is_solved_by(values) } by {
+    solutions_are_kept(system, stage, values)
+  }
+}
+
+proof fn has_a_solution(system: Matrix, reduced: Matrix) {
+  require are_equivalent(system, reduced), is_reduced(reduced), not has_contradiction(reduced)
+  claim not has_no_solution(system)
+
+  point = right_sides(reduced, reduced.unknowns())
+  prove contradiction_in(reduced) is none
+  last_column_solves(reduced, point)
+  solutions_are_kept(system, reduced, point)
+}
+
+// What `read_column` finds in the last column, for the first `count` unknowns.
+spec fn right_sides(reduced: Matrix, count: Int) -> List<Rational> {
+  require is_reduced(reduced), 0 <= count <= reduced.unknowns()
+  claim result.size == count
+  claim every unknown in 0..count {
+    is_entry_for(reduced, reduced.unknowns(), unknown, result[unknown])
+  }
+
+  if count == 0 { return [] }
+  entry = match row_that_leads_in(reduced, count - 1) {
+    some(row) => reduced.at(row, reduced.unknowns())
+    none => whole(0)
+  }
+
+  right_sides(reduced, count - 1) + [entry]
 }
 
 proof fn last_column_solves(reduced: Matrix, values: [Rational]) {

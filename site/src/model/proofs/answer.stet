@@ -86,3 +86,46 @@ proof fn formulas_describe_the_solutions(
     }
   }
 }
+
+// The lines add up to the system's first `count` rows, each multiplied by its weight.
+spec fn are_weighted(lines: [Line], system: Matrix, weights: Matrix, row: Int, count: Int) -> Bool {
+  weights.width == system.height()
+    and 0 <= row < weights.height()
+    and 0 <= count <= weights.width
+    and every column in 0..system.width {
+      column_sum(lines, column)
+        == weights.total(row, column_of(system, column, weights.width), count)
+    }
+}
+
+proof fn weight_adds_its_line(
+  before: [Line],
+  after: [Line],
+  system: Matrix,
+  weights: Matrix,
+  row: Int,
+  original: Int,
+) {
+  require are_weighted(before, system, weights, row, original), original < weights.width
+
+  spec weight = weights.at(row, original)
+
+  require if weight == whole(0) {
+    after == before
+  } else {
+    after.last() is some(line)
+      and after[..after.size - 1] == before
+      and line.is_multiple_of(system, original)
+      and line.label[0].coefficient() == weight
+  }
+
+  claim are_weighted(after, system, weights, row, original + 1)
+
+  prove every column in 0..system.width {
+    column_sum(after, column)
+      == weights.total(row, column_of(system, column, weights.width), original + 1)
+  } by {
+    laws.zero_and_one(system.at(original, column))
+    laws.zero_and_one(column_sum(before, column))
+  }
+}
