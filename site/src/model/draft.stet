@@ -57,8 +57,25 @@ fn ways_to_clear(source: [Fraction], target: [Fraction]) -> List<Suggestion> {
   ways
 }
 
+// Whether this is the move that the student has set up.
+pub spec fn Draft.describes(self, move: Move) -> Bool {
+  match move {
+    :swap(first, second) => @kind == :swap and first == @source and second == @target
+    :scale(row, factor) => @kind == :scale and row == @target and @has_factor(factor)
+    :add(source, target, factor) =>
+      @kind == :add and source == @source and target == @target and @has_factor(factor)
+  }
+}
+
+pub spec fn Draft.has_factor(self, factor: Fraction) -> Bool {
+  numerals.parse(@factor) returns typed and typed == factor
+}
+
 pub fn Draft.verdict(self, matrix: Matrix) -> Verdict {
-  claim if result is :legal(move) { move.is_legal(matrix.height()) }
+  claim if result is :legal(move) { move.is_legal(matrix.height()) and @describes(move) }
+  claim every move: Move {
+    if @describes(move) and move.is_legal(matrix.height()) { result == :legal(move) }
+  }
 
   proposed = @move() catch problem { return :refused(problem.message) }
   match proposed.refusal(matrix.height()) {
