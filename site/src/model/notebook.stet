@@ -28,6 +28,16 @@ pub type Notebook {
       and is_reduced(attempt.route.end())
   }
   claim every method { @system() == old @system() }
+  claim every method { @attempts[0].route == old @attempts[0].route }
+  claim every method except [erase] { keeps_what_is_written(old @attempts, @attempts) }
+
+pub spec fn keeps_what_is_written(before: [Attempt], after: [Attempt]) -> Bool {
+  every i, earlier in before {
+    i < after.size and earlier.written <= after[i].written and every step in 0..earlier.written {
+      after[i].route.steps[step] == earlier.route.steps[step]
+    }
+  }
+}
 
 pub fn Notebook.new(system: Matrix) -> Notebook {
   claim result.system() == system
@@ -60,6 +70,16 @@ pub fn Notebook.outcome(self) -> Outcome {
 // A position past either end of the route stops at that end.
 pub fn Notebook.go_to(edit self, attempt: Size, position: Int) {
   require attempt < @attempts.size
+  spec before = (old @attempts)[attempt]
+  claim @chosen == attempt and @position == max(0, min(position, before.route.steps.size))
+
+  // The steps up to there are written in, and nothing else changes.
+  claim @attempts.size == old @attempts.size
+  claim every i, earlier in old @attempts {
+    @attempts[i].route == earlier.route
+      and @attempts[i].written
+        == if i == attempt { max(earlier.written, @position) } else { earlier.written }
+  }
 
   @chosen = attempt
   @position = position.clamp(0, @attempts[attempt].route.steps.size)
@@ -75,13 +95,19 @@ pub fn Notebook.play(edit self, move: Move) {
     is_move((old self).matrix(), move, @matrix())
   }
 
-  // Nothing that's been written in the notebook is lost.
+  // The move is written down as the student's, after the steps that led up to it.
+  claim if succeeds {
+    @position == old @position + 1 and takes_over((old self).route(), old @position, move, @route())
+  }
+
+  // It's on a new route, or on the same one, unless another already had it.
+  claim @attempts.size == max(old @attempts.size, @chosen + 1) and @chosen <= old @attempts.size
   claim every i, earlier in old @attempts {
-    i < @attempts.size
-      and earlier.written <= @attempts[i].written
-      and every step in 0..earlier.written {
-        @attempts[i].route.steps[step] == earlier.route.steps[step]
-      }
+    if i != @chosen {
+      @attempts[i] == earlier
+    } else {
+      i == old @chosen or @attempts[i].route == earlier.route
+    }
   }
 
   detour = take_over(@route(), @position, move)
@@ -100,9 +126,21 @@ pub fn Notebook.play(edit self, move: Move) {
 
 // Adds the route on which the student took these turns, and the method made all the other moves.
 pub fn Notebook.replay(edit self, turns: [Turn], written: Size) {
+  claim if fails { identical(self, old self) }
+  claim every i, earlier in old @attempts { @attempts.get(i) == earlier }
+  claim if succeeds {
+    @chosen == old @attempts.size and @attempts.size == @chosen + 1
+  }
+
+  claim if succeeds and are_in_order(turns) { has_turns(@route(), turns) }
+
   last = turns.last() else fail NoSuchRoute {}
   var detour = @attempts[0].route
-  for turn in turns {
+  for done, turn in turns {
+    invariant detour.start() == @attempts[0].route.start()
+      and detour.end() == @attempts[0].route.end()
+    invariant if are_in_order(turns) { has_turns(detour, turns[..done]) }
+
     if turn.position > detour.steps.size { fail NoSuchRoute {} }
     detour = take_over(detour, turn.position, turn.move)
   }
@@ -111,12 +149,38 @@ pub fn Notebook.replay(edit self, turns: [Turn], written: Size) {
   @go_to(@attempts.size - 1, max(written, last.position + 1))
 }
 
+pub spec fn are_in_order(turns: [Turn]) -> Bool {
+  every later in 0..turns.size {
+    every earlier in 0..later { turns[earlier].position < turns[later].position }
+  }
+}
+
+pub spec fn has_turns(route: Route, turns: [Turn]) -> Bool {
+  every turn in turns {
+    route.steps.get(turn.position) == Step { move: turn.move, author: :student }
+  }
+}
+
 pub fn Notebook.erase(edit self, attempt: Size) {
   require 0 < attempt < @attempts.size
+  claim @attempts == (old @attempts).without(attempt)
+  claim if old @chosen == attempt {
+    @chosen == 0 and @position == 0
+  } else {
+    @attempts[@chosen] == (old @attempts)[old @chosen] and @position == old @position
+  }
 
   if @chosen == attempt { @go_to(0, 0) }
   if @chosen > attempt { @chosen -= 1 }
   _ = @attempts.remove(attempt)
+}
+
+// The detour follows a route for `position` steps, and then has this move of the student's.
+pub spec fn takes_over(from: Route, position: Size, move: Move, detour: Route) -> Bool {
+  position <= from.steps.size
+    and position < detour.steps.size
+    and detour.steps[position] == Step { move, author: :student }
+    and every step in 0..position { detour.steps[step] == from.steps[step] }
 }
 
 fn take_over(from: Route, position: Size, move: Move) -> Route {
@@ -125,9 +189,8 @@ fn take_over(from: Route, position: Size, move: Move) -> Route {
   claim if succeeds {
     result.start() == from.start()
       and result.end() == from.end()
-      and position < result.steps.size
+      and takes_over(from, position, move, result)
       and is_move(from.matrices[position], move, result.matrices[position + 1])
-      and every step in 0..position { result.steps[step] == from.steps[step] }
   }
 
   if move.refusal(from.start().height()) is some(refusal) { fail refusal }

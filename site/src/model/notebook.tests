@@ -55,3 +55,23 @@ test "erasing another route keeps the place, and erasing this one goes back to t
   book.erase(1)
   expect book == fresh()
 }
+
+test "erasing a later route keeps the place" {
+  var book = fresh()
+  book.play(:scale(0, Fraction(2)))
+  book.go_to(1, 0)
+  book.play(:scale(0, Fraction(3)))
+  book.go_to(1, 1)
+  book.erase(2)
+  expect book.attempts.size == 2 and text_of(book.matrix()) == "6 2 10; 1 1 3"
+}
+
+test "a replay that's refused partway adds nothing" {
+  var book = fresh()
+  turns = [
+    Turn { position: 0, move: :swap(0, 1) },
+    Turn { position: 2, move: :scale(0, Fraction(0)) },
+  ]
+  expect book.replay(turns, 3) fails Refusal.zero_factor
+  expect book == fresh()
+}
