@@ -40,6 +40,9 @@ pub data Line { label: List<Term>, row: Row, is_result: Bool }
 
 // A move that would be refused has no working.
 pub fn working(before: Matrix, move: Move) -> List<Line> {
+  claim result.is_empty() == not move.is_legal(before.height())
+  claim if not result.is_empty() { works_out(before, move, result) }
+
   if move.refusal(before.height()) is not none { return [] }
   after = before.after(move)
   match move {
@@ -51,6 +54,31 @@ pub fn working(before: Matrix, move: Move) -> List<Line> {
       new_row(after, target),
     ]
   }
+}
+
+pub spec fn works_out(before: Matrix, move: Move, lines: [Line]) -> Bool {
+  match move {
+    :swap(first, second) => lines is [upper, lower]
+      and before.rows.get(second) == upper.row
+      and before.rows.get(first) == lower.row
+    :scale(row, factor) => lines is [was, now]
+      and was.has_factor(whole(1), before, row)
+      and now.row.size == before.width
+      and every column, entry in now.row {
+        entry.value() == factor.value().times(before.at(row, column))
+      }
+    :add(source, target, factor) => lines is [was, extra, now]
+      and was.has_factor(whole(1), before, target)
+      and extra.has_factor(factor.value(), before, source)
+      and now.row.size == before.width
+      and every column, entry in now.row {
+        entry.value() == before.at(target, column).plus(extra.row[column].value())
+      }
+  }
+}
+
+pub spec fn Line.has_factor(self, factor: Rational, matrix: Matrix, row: Int) -> Bool {
+  @is_multiple_of(matrix, row) and @label[0].coefficient() == factor
 }
 
 // The label is a number times this row's name, and the equation is that number times this row.
@@ -81,7 +109,7 @@ pub spec fn column_sum(lines: [Line], column: Int) -> Rational {
 
 pub fn multiple(before: Matrix, row: Size, factor: Fraction) -> Line {
   proved require row < before.height() and not factor.is_zero()
-  claim result.is_multiple_of(before, row) and result.label[0].coefficient() == factor.value()
+  claim result.has_factor(factor.value(), before, row)
 
   Line {
     label: terms([factor], [row_name(row)]),

@@ -29,3 +29,12 @@ test "adding a multiple is worked out like a sum on paper" {
   expect lines.map(line => "{sum_text(line.label)}: {equation_text(line.row)}")
     == ["R₂: 3x + y = 5", "−3R₁: −3x − 3y = −9", "new R₂: −2y = −4"]
 }
+
+fn worked_out(move: Move) -> List<Text> {
+  working(matrix_of("1 1 3; 3 1 5"), move)
+    .map(line => "{sum_text(line.label)}: {equation_text(line.row)}")
+}
+
+expect worked_out(:swap(1, 0)) == ["new R₂: x + y = 3", "new R₁: 3x + y = 5"]
+expect worked_out(:scale(1, Fraction(-2))) == ["R₂: 3x + y = 5", "new R₂: −6x − 2y = −10"]
+expect worked_out(:scale(1, Fraction(0))).is_empty()

@@ -115,8 +115,7 @@ proof fn weight_adds_its_line(
   } else {
     after.last() is some(line)
       and after[..after.size - 1] == before
-      and line.is_multiple_of(system, original)
-      and line.label[0].coefficient() == weight
+      and line.has_factor(weight, system, original)
   }
 
   claim are_weighted(after, system, weights, row, original + 1)
