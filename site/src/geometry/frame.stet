@@ -39,16 +39,26 @@ pub fn Frame.place(self, point: Vector) -> Vector { point.minus(@center).times(1
 // A row that has no unknowns left has no plane.
 pub fn Frame.plane(self, row: [Fraction]) -> Plane? {
   last = row.size - 1
-  first = try row[..last].first_where(entry => not entry.is_zero())
+  var largest = Fraction(0)
+  for entry in row[..last] {
+    if is_larger(entry, largest) { largest = entry }
+  }
+
+  if largest.is_zero() { return none }
 
   // Dividing exactly first keeps a row of enormous numbers within the range of a float.
-  tamed = scaled(row, first.reciprocal())
+  tamed = scaled(row, largest.reciprocal())
   slope = vector_of(tamed[..last])
   normal = slope.times(1.0 / slope.length())
   Plane {
     normal,
     offset: (approximate(tamed[last]) / slope.length() - normal.dot(@center)) / @radius,
   }
+}
+
+// This ignores their signs.
+fn is_larger(a: Fraction, b: Fraction) -> Bool {
+  a.top.abs().mul(b.bottom).compare(b.top.abs().mul(a.bottom)) > 0
 }
 
 pub fn vector_of(values: [Fraction]) -> Vector {

@@ -38,22 +38,26 @@ pub fn Sample.matrix(self) -> Matrix {
 
   // The first has small entries, so that zeros, ones and ties are common.
   small = @entries[..@height].map(row => row[..width].map(entry => Fraction(entry)))
-  long = @typed().map(row => row.map(entry => entry.value))
-  Matrix { width, rows: each(small, long) }
+  each(Matrix { width, rows: small }, long_system(@height, @unknowns, @seed))
+}
+
+pub fn long_system(height: Side, unknowns: Side, seed: Int) -> Matrix {
+  rows = typed_system(height, unknowns, seed).map(row => row.map(entry => entry.value))
+  Matrix { width: unknowns + 1, rows }
 }
 
 // What a student might type, and its value, which is worked out without reading the text.
 pub data Typed { text: Text, value: Fraction }
 
-// The second has fractions and decimals of up to 12 digits. Such rows never depend on each other by
+// This has fractions and decimals of up to 12 digits. Such rows seldom depend on each other by
 // chance, so some are made from those above them, with or without a right side to match.
-pub fn Sample.typed(self) -> List<List<Typed>> {
-  var rng = random.stream(@seed, @height * max_side + @unknowns), rows = List<List<Typed>>()
-  for row in 0..@height {
-    var entries = List.filled_by(@unknowns + 1, _ => draw_entry(edit rng))
+pub fn typed_system(height: Side, unknowns: Side, seed: Int) -> List<List<Typed>> {
+  var rng = random.stream(seed, height * max_side + unknowns), rows = List<List<Typed>>()
+  for row in 0..height {
+    var entries = List.filled_by(unknowns + 1, _ => draw_entry(edit rng))
     if row > 0 and rng.chance(0.25) {
       dependent = combine(rows[rng.below(row)], rows[rng.below(row)])
-      copied = if rng.chance(0.3) { @unknowns } else { @unknowns + 1 }
+      copied = if rng.chance(0.3) { unknowns } else { unknowns + 1 }
       for column, value in dependent[..copied] {
         entries[column] = Typed { text: "{value}", value }
       }
@@ -72,7 +76,7 @@ fn combine(a: [Typed], b: [Typed]) -> List<Fraction> {
   if sum.all(entry => entry.digits() <= 12) { sum } else { a.map(entry => entry.value.negated()) }
 }
 
-pub fn draw_entry(edit rng: Rng) -> Typed {
+fn draw_entry(edit rng: Rng) -> Typed {
   top = if rng.chance(0.2) { 0 } else { draw_digits(edit rng) }
   (unsigned, bottom) = match rng.below(3) {
     0 => ("{top}", 1)

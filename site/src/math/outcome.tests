@@ -1,4 +1,4 @@
-import ./helpers { Sample, finished, matrix_of }
+import ./helpers { finished, long_system, matrix_of }
 
 fn solve(text: Str) -> Outcome { outcome_of(finished(matrix_of(text))) }
 
@@ -21,9 +21,7 @@ test "a free variable can come before a pivot, or between two" {
 test "the drawn systems of the largest size have every kind of outcome" {
   var singles = 0, families = 0, impossible = 0, sums = 0
   for seed in 0..40 {
-    sample = Sample { height: 6, unknowns: 6, entries: [[0; 7]; 6], seed: u32(seed) }
-    rows = sample.typed().map(row => row.map(entry => entry.value))
-    match outcome_of(finished(Matrix { width: 7, rows })) {
+    match outcome_of(finished(long_system(6, 6, seed))) {
       :single(_) => singles += 1
       :family(_, _) => families += 1
       :impossible => impossible += 1

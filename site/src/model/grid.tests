@@ -1,7 +1,7 @@
-import ../math/helpers { Sample }
+import ../math/helpers { Sample, typed_system }
 
 test "a system is read exactly as it was typed" (sample: Sample) {
-  typed = sample.typed()
+  typed = typed_system(sample.height, sample.unknowns, sample.seed)
   var filled = Grid.blank(sample.height, sample.unknowns)
   for row, entries in typed {
     for column in 0..sample.unknowns { filled.cells[row][column] = entries[column].text }

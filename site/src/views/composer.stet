@@ -4,6 +4,8 @@ import ../model/commentary { working }
 import ../model/draft { Draft, Kind }
 import ./symbols { Working }
 
+const room_to_type = 40
+
 pub view Composer(draft: Draft) {
   live verdict = draft.verdict(desk.matrix)
 
@@ -67,11 +69,14 @@ view Sentence(draft: Draft) {
   </span>
 }
 
+// A suggested factor can be very long, and there has to be room to change it.
 view Factor(draft: Draft) {
+  live longest = draft.suggestions(desk.matrix).map(way => "{way.factor}".size).max() else 0
+
   <input
     aria-label="Factor"
     autocomplete="off"
-    maxlength="40"
+    maxlength={max(@longest + room_to_type, draft.factor.size)}
     value={draft.factor}
     on.input={desk.set_factor(value)}
   />

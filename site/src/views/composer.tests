@@ -1,4 +1,4 @@
-import test_tabs { BrowserTab, open_tab, role, wait }
+import test_tabs { BrowserTab, css, open_tab, role, wait }
 import ../helpers { equations, step, symbols }
 
 with test_tabs
@@ -76,4 +76,12 @@ test "taking over pauses the method" {
   tab.click("Make my own move")
   wait(10s)
   expect step(tab) == "Step 1 of 9"
+}
+
+test "a long factor that was suggested can be changed, and then used" {
+  tab = open_tab("/#999999999989/123456789011_1~-987654321011/555555555557_0.0_0.0")
+  tab.drag(css("#row-1"), css("#row-2"))
+  expect tab.value("Factor") == "121932631124857491210121/555555555550888888888873"
+  for key in ["home", "-", "enter"] { tab.press_in("Factor", key) }
+  expect equations(tab)[1].starts_with("−1975308642022/555555555557x=")
 }
