@@ -87,6 +87,5 @@ pub proof fn double_negation(a: Rational) {
   claim a.times(whole(-1)).times(whole(-1)) == a
 
   times_is_associative(a, whole(-1), whole(-1))
-  rational.are_reciprocals(whole(-1), whole(-1))
   zero_and_one(a)
 }

@@ -75,11 +75,6 @@ fn expression_for(
   var coefficients: List<Fraction> = [point[unknown]], free_names: List<Text> = [""]
   for done, direction in directions {
     invariant coefficients.size == done + 1 and free_names.size == done + 1
-    invariant coefficients[0] == point[unknown] and free_names[0] == ""
-    invariant every i in 0..done {
-      directions[i].changes.get(unknown) == coefficients[i + 1]
-        and names.get(directions[i].free) == free_names[i + 1]
-    }
 
     coefficients.push(direction.changes[unknown])
     free_names.push(names[direction.free])
@@ -261,7 +256,7 @@ fn multiples(system: Matrix, weights: Matrix, row: Size) -> List<Line> {
 
   var lines = List<Line>()
   for original, weight in weights.rows[row] {
-    invariant are_multiples(lines, system)
+    // The lines so far add up to the rows so far, each times its weight.
     invariant are_weighted(lines, system, weights, row, original)
 
     spec before = lines

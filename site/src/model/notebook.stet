@@ -136,10 +136,9 @@ pub fn Notebook.replay(edit self, turns: [Turn], written: Size) {
 
   last = turns.last() else fail NoSuchRoute {}
   var detour = @attempts[0].route
-  for done, turn in turns {
+  for turn in turns {
     invariant detour.start() == @attempts[0].route.start()
       and detour.end() == @attempts[0].route.end()
-    invariant if are_in_order(turns) { has_turns(detour, turns[..done]) }
 
     if turn.position > detour.steps.size { fail NoSuchRoute {} }
     detour = take_over(detour, turn.position, turn.move)

@@ -68,7 +68,6 @@ proof fn totals_are_linear(
 
   if count == 0 {
     laws.zero_and_one(amount)
-    laws.zero_and_one(whole(0))
   } else {
     last = count - 1
     totals_are_linear(system, row, from, along, amount, to, last)
@@ -93,15 +92,12 @@ proof fn term_is_linear(
   prove a.times(k.times(y)) == kay by {
     laws.times_is_associative(a, k, y)
     laws.commutative(a, k)
-    laws.times_is_associative(k, a, y)
   }
 
   prove s.plus(kt).plus(ax.plus(kay)) == s.plus(ax).plus(kt.plus(kay)) by {
-    laws.plus_is_associative(s.plus(kt), ax, kay)
     laws.plus_is_associative(s, kt, ax)
     laws.commutative(kt, ax)
     laws.plus_is_associative(s, ax, kt)
-    laws.plus_is_associative(s.plus(ax), kt, kay)
   }
 
   laws.distributive(a, x, k.times(y))

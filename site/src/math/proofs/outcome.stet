@@ -52,7 +52,6 @@ proof fn zeros_add_up_to_zero(matrix: Matrix, row: Int, values: [Rational], coun
   if count == 0 { return }
   zeros_add_up_to_zero(matrix, row, values, count - 1)
   laws.zero_and_one(values[count - 1])
-  laws.zero_and_one(whole(0))
 }
 
 proof fn contradiction_rules_out(system: Matrix, stage: Matrix) {
@@ -70,7 +69,6 @@ proof fn has_a_solution(system: Matrix, reduced: Matrix) {
   claim not has_no_solution(system)
 
   point = right_sides(reduced, reduced.unknowns())
-  prove contradiction_in(reduced) is none
   last_column_solves(reduced, point)
   solutions_are_kept(system, reduced, point)
 }

@@ -54,7 +54,6 @@ proof fn terms_follow_directions(
   } else {
     free = directions[count - 1].free
     terms_follow_directions(key, unknown, point, directions, coefficients, names, count - 1)
-    prove key.value_of(names[count]) == key.values[free]
     laws.commutative(coefficients[count].value(), key.values[free])
   }
 }
@@ -76,15 +75,8 @@ proof fn formulas_describe_the_solutions(
   claim system.is_solved_by(key.values) == are_true(written, key)
 
   amounts = free_part(key.values, directions)
-  values = member(point, directions, amounts, directions.size)
   family.every_member_is_a_solution(system, point, directions, amounts)
   family.members_are_just_the_solutions(system, point, directions, key.values)
-  prove every unknown, formula in written {
-    values[unknown] == match formula {
-      some(sum) => key.evaluate(sum)
-      none => key.values[unknown]
-    }
-  }
 }
 
 // The lines add up to the system's first `count` rows, each multiplied by its weight.

@@ -16,8 +16,5 @@ proof fn place_adds_its_term(
 
   laws.zero_and_one(key.value_of(name))
   laws.zero_and_one(key.evaluate(before))
-  if place is some(term) {
-    prove after[..after.size - 1] == before
-    laws.zero_and_one(key.value_of(term.name))
-  }
+  if place is some(term) { laws.zero_and_one(key.value_of(term.name)) }
 }
