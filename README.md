@@ -24,8 +24,7 @@ It's written in Stet, whose pages are experimental, and has only been tried in C
 
 ## The rules, and what's proved
 
-These are proved for matrices and numbers of any size that fits in memory. A solution here is one in
-rational numbers. The proofs build on the claims of Stet's big integers.
+A solution here is one in rational numbers. The proofs build on the claims of Stet's big integers.
 
 | Rule | Where, in site/src |
 |-|-|
@@ -34,20 +33,44 @@ rational numbers. The proofs build on the claims of Stet's big integers.
 | A legal move does what it says, and neither gains nor loses a solution. | math/matrix.stet |
 | From any matrix, the method comes to an end, in reduced row echelon form. | math/method.stet |
 | Every legal route ends at the same reduced matrix. That rests on a proof that the reduced form is unique, and not on a check as the page runs. | math/echelon.stet, math/route.stet, model/notebook.stet |
-| A system is called impossible just when a row of its reduced matrix says that zero equals something else, and then the original has no solution. | math/outcome.stet |
+| A system is called impossible just when a row of its reduced matrix says that zero equals something else, which is just when the original has no solution. Such a row at any earlier step also means that there's none. | math/outcome.stet |
 | A single solution solves the original system, and nothing else does. | math/outcome.stet |
-| A family's starting point solves the original system. Each free variable's direction changes no left side and no other free variable, and no two solutions agree on all the free variables. | math/outcome.stet |
-| The weights that trace a row back to the original rows do add up to that row. | math/trace.stet |
-| Making a move loses no step that's already written in the notebook. | model/notebook.stet |
+| A family's formulas are true of every solution of the original system, and of nothing else. | model/answer.stet, math/family.stet |
+| Any values that you try for the free variables give a solution of the original system, which has those values. | model/answer.stet |
+| When values are put back in the original equations, each total is right, and every line gets a ✓ just when they solve the system. | model/answer.stet |
+| There's a trace just when the system has no solution. Its lines are the multiples of the original rows that their labels say, and add up to zero equals something else. That's the row that it names, at the first step that has one. | model/answer.stet, math/trace.stet |
+| A move's working has the equations that the move makes, and the multiples of rows that they come from. | model/commentary.stet |
+| The move that you set up is allowed just when it's legal, and has the kind, the rows and the factor that you gave, as that factor was read. | model/draft.stet |
+| Your move is recorded as yours, after the steps that led to it. It changes no route but the one that you end up on. | model/notebook.stet |
+| Within a notebook, nothing but erasing loses a written step, and nothing changes the system or the method's own route. | model/notebook.stet |
+| Going to a step changes no route's moves. Erasing removes just that route, and keeps your place unless you were on it. Replaying a link's route adds one, or nothing if it's refused, and leaves the others alone. | model/notebook.stet |
+
+### Where the proofs stop
+
+- They start from numbers that have been read, and end at the values that a view is given. In a
+  formula or a label, those are each term's minus sign, number and name. No claim says what's drawn.
+- They're about calls that return. The method is also proved to return, unless it runs out of memory
+  or stack. That the rest doesn't panic is only tested.
+- They hold for numbers and matrices of any size, except that only six rows and six unknowns have
+  names. So formulas, traces and workings are covered up to the page's own limit.
+- That a route exists before it's visited or erased, and that the one to erase isn't the method's,
+  is checked on every call.
 
 ## What's only tested
 
-- Reading typed numbers, and writing numbers, equations and explanations.
-- Which pivot the method picks, and which factors it suggests to you.
-- Turning a family into formulas and trial values, and a trace's weights into the lines you see.
-- Saving to a link and reading it back. A link's moves go through the proved rules.
+The generated systems have up to six equations in six unknowns. Some have small whole entries, and
+others have fractions and decimals of up to 12 digits, with rows that depend on each other.
+
+- Reading typed numbers, and making a system of them.
+- Writing numbers, equations and explanations. Formulas and traces are read back from their text, on
+  the page too, and checked against the original system.
+- Which pivot the method picks, which factors it suggests to you, and the reason for a refusal.
+- Whether your move starts a new route or carries on with the one that you're on.
+- That a saved link is accepted, and gives back the same notebook. Its moves go through the proved
+  rules.
 - The map of routes, and the picture, which uses floats but never feeds back into a matrix.
-- All that the page draws and does, including dragging, playing and the keys.
+- All that the page draws and does, including dragging, playing, the keys, and passing the right
+  values to the proved functions.
 
 ## Choices where the brief is silent
 
@@ -56,6 +79,8 @@ rational numbers. The proofs build on the claims of Stet's big integers.
 - The method takes a 1 as its pivot if there's one to be had, and otherwise the first entry that
   isn't 0.
 - Adding zero times a row is refused too. So is adding a row to itself, which could wipe it out.
+- A factor isn't held to 12 digits, since clearing an entry can take far more. You can type 40
+  characters more than the longest suggestion has. No number of over 5,000 digits is read.
 - A route is worked out all at once. That's quick for a textbook problem, but six equations full of
   nine-digit fractions take several seconds.
 
@@ -71,6 +96,6 @@ The page uses the look, icons, dialog, toasts, tooltips, shortcuts and extra/ges
 
 ## The code
 
-In site/src, math/ has the mathematics, with its longer proofs in math/proofs/. model/ has the
-notebook and its wording, and geometry/ has the picture's shapes. None of those has a var or a view.
+In site/src, math/ has the mathematics, and model/ has the notebook and its wording. Each keeps its
+longer proofs in proofs/. geometry/ has the picture's shapes. None of those has a var or a view.
 desk.stet holds the notebook that's open, and app.stet and views/ draw it.
