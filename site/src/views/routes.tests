@@ -44,3 +44,14 @@ test "a route's name goes to where it was left off" {
   tab.click("Your route 1 6 moves")
   expect step(tab) == "Step 2 of 6"
 }
+
+test "making the same two moves again doesn't add the same route again" {
+  tab = open_tab("/")
+  for _ in 0..3 {
+    for key in ["r", "m", "enter", "m", "enter"] { tab.press(key) }
+  }
+
+  // There's the method's route, the one with both moves, and the one with just the first.
+  expect tab.count(css(".routes .name")) == 3
+  expect tab.texts(css(".routes .name[aria-pressed=true] strong")) == ["Your route 1"]
+}
