@@ -30,6 +30,16 @@ pub type Notebook {
   claim every method { @system() == old @system() }
   claim every method { @attempts[0].route == old @attempts[0].route }
   claim every method except [erase] { keeps_what_is_written(old @attempts, @attempts) }
+  // No route is ever listed twice, unless a link lists it twice.
+  claim every method except [replay] {
+    if are_distinct(old @attempts) { are_distinct(@attempts) }
+  }
+
+pub spec fn are_distinct(attempts: [Attempt]) -> Bool {
+  every later in 0..attempts.size {
+    every earlier in 0..later { attempts[earlier].route != attempts[later].route }
+  }
+}
 
 pub spec fn keeps_what_is_written(before: [Attempt], after: [Attempt]) -> Bool {
   every i, earlier in before {
@@ -40,7 +50,7 @@ pub spec fn keeps_what_is_written(before: [Attempt], after: [Attempt]) -> Bool {
 }
 
 pub fn Notebook.new(system: Matrix) -> Notebook {
-  claim result.system() == system
+  claim result.system() == system and result.attempts.size == 1
 
   var by_method = Route(system)
   finish(edit by_method)
