@@ -123,11 +123,11 @@ pub fn Notebook.play(edit self, move: Move) {
   detour = take_over(@route(), @position, move)
   is_still_writing = @chosen > 0 and @position == @attempts[@chosen].written and not @is_at_end()
   position = @position + 1
-  if is_still_writing {
+  if @attempts.find_where(attempt => attempt.route == detour) is some(same) {
+    @go_to(same, position)
+  } else if is_still_writing {
     @attempts[@chosen] = Attempt { route: detour, written: position }
     @position = position
-  } else if @attempts.find_where(attempt => attempt.route == detour) is some(same) {
-    @go_to(same, position)
   } else {
     @attempts.push(Attempt { route: detour, written: position })
     @go_to(@attempts.size - 1, position)
