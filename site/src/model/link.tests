@@ -70,3 +70,8 @@ test "a link that's damaged or breaks a rule is refused" {
     )
   ) is none
 }
+
+test "a link whose moves are out of order is refused, and doesn't open with some of them gone" {
+  expect decode("2_3_7~4_-1_2.1_3.1.3~2_swap_0_1~3_scale_0_5") is not none
+  expect decode("2_3_7~4_-1_2.1_3.1.3~2_swap_0_1~{each(0, 2)}_scale_0_5") is none
+}
