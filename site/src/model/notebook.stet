@@ -142,7 +142,7 @@ pub fn Notebook.replay(edit self, turns: [Turn], written: Size) {
     @chosen == old @attempts.size and @attempts.size == @chosen + 1
   }
 
-  claim if succeeds and are_in_order(turns) { has_turns(@route(), turns) }
+  claim if succeeds { has_turns(@route(), turns) }
 
   last = turns.last() else fail NoSuchRoute {}
   var detour = @attempts[0].route
