@@ -145,23 +145,20 @@ pub fn Notebook.replay(edit self, turns: [Turn], written: Size) {
   claim if succeeds { has_turns(@route(), turns) }
 
   last = turns.last() else fail NoSuchRoute {}
-  var detour = @attempts[0].route
-  for turn in turns {
+  var detour = @attempts[0].route, settled = 0
+  for done, turn in turns {
     invariant detour.start() == @attempts[0].route.start()
       and detour.end() == @attempts[0].route.end()
+    invariant has_turns(detour, turns[..done])
+      and every earlier in turns[..done] { earlier.position < settled }
 
-    if turn.position > detour.steps.size { fail NoSuchRoute {} }
+    if not (settled <= turn.position <= detour.steps.size) { fail NoSuchRoute {} }
     detour = take_over(detour, turn.position, turn.move)
+    settled = turn.position + 1
   }
 
   @attempts.push(Attempt { route: detour, written: 0 })
   @go_to(@attempts.size - 1, max(written, last.position + 1))
-}
-
-pub spec fn are_in_order(turns: [Turn]) -> Bool {
-  every later in 0..turns.size {
-    every earlier in 0..later { turns[earlier].position < turns[later].position }
-  }
 }
 
 pub spec fn has_turns(route: Route, turns: [Turn]) -> Bool {
