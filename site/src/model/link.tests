@@ -1,5 +1,6 @@
+import tasks
 import ../math/fraction { Fraction }
-import ../math/helpers { Sample, Small, text_of }
+import ../math/helpers { Sample, Small, long_system, text_of }
 
 type Index = Int where 0 <= it < max_side
 type Position = Int where 0 <= it <= 40
@@ -74,4 +75,23 @@ test "a link that's damaged or breaks a rule is refused" {
 test "a link whose moves are out of order is refused, and doesn't open with some of them gone" {
   expect decode("2_3_7~4_-1_2.1_3.1.3~2_swap_0_1~3_scale_0_5") is not none
   expect decode("2_3_7~4_-1_2.1_3.1.3~2_swap_0_1~{each(0, 2)}_scale_0_5") is none
+}
+
+// Opens a link to one of the largest systems. At each of these steps of the method's, the student
+// swapped two rows and swapped them back.
+fn expect_to_open_quickly(stops: [Int]) {
+  plain = Notebook(long_system(6, 6, 3))
+  var text = "{encode(plain)}.0"
+  for done, stop in stops.sorted() {
+    position = min(stop, plain.length()) + 2 * done
+    text.add("~{position}_swap_0_1~{position + 1}_swap_0_1")
+  }
+
+  // In a test this is counted work, and not the machine's time. Reducing the system takes 8 ms.
+  book = tasks.isolated(limits: tasks.Limits { cpu: :total(80ms) }, () => decode(text))
+  expect book?.attempts[1].route.steps.size == plain.length() + 2 * stops.size
+}
+
+test "a link with forty moves doesn't have its system reduced forty times" {
+  expect_to_open_quickly([0; 20])
 }
