@@ -95,3 +95,7 @@ fn expect_to_open_quickly(stops: [Int]) {
 test "a link with forty moves doesn't have its system reduced forty times" {
   expect_to_open_quickly([0; 20])
 }
+
+test "forty moves are quick to open, wherever on the route they were made" (stops: [Position; 20]) {
+  expect_to_open_quickly(stops.map(stop => Int(stop)))
+}
