@@ -16,11 +16,20 @@ pub fn finish(edit route: Route) {
   claim terminates
   claim never panics except ["deep recursion"]  // Stet's big integers are recursive.
 
+  carry_on(edit route, none)
+}
+
+// Works a column at a time, until the route has `enough` steps or there's nothing left to do.
+pub fn carry_on(edit route: Route, enough: Size?) {
+  claim is_reduced(route.end()) or (enough is some(count) and route.steps.size >= count)
+  claim route.continues(old route)
+
   var rank: Size = 0
   width = route.end().width
   for column in 0..width {
     invariant route.continues(old route) and is_reduced_before(route.end(), column, rank)
 
+    if enough is some(count) and route.steps.size >= count { return }
     spec before = route.end()
     if choose_row(route.end(), rank, column) is some(chosen) {
       pivot = Pivot { row: rank, column }

@@ -1,7 +1,7 @@
 // A notebook holds one system, every route that's been tried on it, and the step that's showing.
 import ../math/echelon { is_reduced }
 import ../math/matrix { Matrix, is_move }
-import ../math/method { finish }
+import ../math/method { carry_on, finish }
 import ../math/move { Move }
 import ../math/outcome { Outcome, outcome_of }
 import ../math/route { Route, Step, every_route_ends_at_the_same_matrix }
@@ -120,7 +120,9 @@ pub fn Notebook.play(edit self, move: Move) {
     }
   }
 
-  detour = take_over(@route(), @position, move)
+  var detour = take_over(@route(), @position, move)
+  finish(edit detour)
+  proof every_route_ends_at_the_same_matrix(detour, @route())
   is_still_writing = @chosen > 0 and @position == @attempts[@chosen].written and not @is_at_end()
   position = @position + 1
   if @attempts.find_where(attempt => attempt.route == detour) is some(same) {
@@ -145,18 +147,21 @@ pub fn Notebook.replay(edit self, turns: [Turn], written: Size) {
   claim if succeeds { has_turns(@route(), turns) }
 
   last = turns.last() else fail NoSuchRoute {}
-  var detour = @attempts[0].route, settled = 0
+  var detour = copy @attempts[0].route, settled = 0
   for done, turn in turns {
     invariant detour.start() == @attempts[0].route.start()
-      and detour.end() == @attempts[0].route.end()
     invariant has_turns(detour, turns[..done])
       and every earlier in turns[..done] { earlier.position < settled }
 
+    // Finishing after every turn would make a long route very slow to open.
+    carry_on(edit detour, turn.position)
     if not (settled <= turn.position <= detour.steps.size) { fail NoSuchRoute {} }
     detour = take_over(detour, turn.position, turn.move)
     settled = turn.position + 1
   }
 
+  finish(edit detour)
+  proof every_route_ends_at_the_same_matrix(detour, @attempts[0].route)
   @attempts.push(Attempt { route: detour, written: 0 })
   @go_to(@attempts.size - 1, max(written, last.position + 1))
 }
@@ -190,11 +195,10 @@ pub spec fn takes_over(from: Route, position: Size, move: Move, detour: Route) -
 }
 
 fn take_over(from: Route, position: Size, move: Move) -> Route {
-  proved require is_reduced(from.end()) and position <= from.steps.size
+  proved require position <= from.steps.size
   claim succeeds == move.is_legal(from.start().height())
   claim if succeeds {
     result.start() == from.start()
-      and result.end() == from.end()
       and takes_over(from, position, move, result)
       and is_move(from.matrices[position], move, result.matrices[position + 1])
   }
@@ -202,7 +206,5 @@ fn take_over(from: Route, position: Size, move: Move) -> Route {
   if move.refusal(from.start().height()) is some(refusal) { fail refusal }
   var detour = from.up_to(position)
   detour.push(move, :student)
-  finish(edit detour)
-  proof every_route_ends_at_the_same_matrix(detour, from)
   detour
 }
