@@ -31,6 +31,8 @@ test judged {
   :swap, 1, 1, "1"              => "Choose two different rows."
 }
 
+expect judged(:scale, 0, 1, "7".repeat(5_001)) == "That has too many digits. The most is 5,000."
+
 test "every factor that's suggested is allowed, and does what its label says" (
   sample: Sample,
   picks: [u8; 3],

@@ -1,6 +1,6 @@
 import tasks
 import ../math/fraction { Fraction }
-import ../math/helpers { Sample, Small, long_system, text_of }
+import ../math/helpers { Sample, Small, long_system, matrix_of, text_of }
 
 type Index = Int where 0 <= it < max_side
 type Position = Int where 0 <= it <= 40
@@ -98,4 +98,16 @@ test "a link with forty moves doesn't have its system reduced forty times" {
 
 test "forty moves are quick to open, wherever on the route they were made" (stops: [Position; 20]) {
   expect_to_open_quickly(stops.map(stop => Int(stop)))
+}
+
+test "a factor at the limit on digits is refused, or else its link opens" {
+  places = each(4_999, 5_000)
+  factor = numerals.parse(".{"1".pad_start(places, fill: '0')}") catch _ {
+    expect places == 5_000
+    return
+  }
+
+  var book = Notebook(matrix_of("1 1"))
+  book.play(:scale(0, factor))
+  expect decode(encode(book)) == book
 }
