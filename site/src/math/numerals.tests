@@ -24,3 +24,10 @@ test "a fraction reads back from its text" (top: Int, bottom: u32) {
   number = parse("{top}/{Int(bottom) + 1}")
   expect parse(number.text()) == number
 }
+
+test "every number that's accepted reads back from its text, whatever its form and length" {
+  (before, after) =
+    ("7".repeat(each(0, 1, 5_000, 5_001)), "3".repeat(each(0, 1, 4_999, 5_000, 5_001)))
+  number = parse("{each("", "-")}{before}{each("", ".", "/")}{after}") catch _ { return }
+  expect parse(number.text()) == number
+}
