@@ -3,11 +3,13 @@ import big { Integer, Nat }
 import ./fraction { Fraction }
 
 const max_entry_digits = 12
+const max_digits = 5_000
 
 pub table BadNumber | message: Str {
   unreadable        | "Write a number like 3, -2/5 or 0.75."
   zero_denominator  | "A fraction can’t have 0 on the bottom."
   too_long          | "That has too many digits. The most is {max_entry_digits}."
+  far_too_long      | "That has too many digits. The most is {max_digits.with_commas()}."
 }
 
 // A decimal is read exactly, so "0.1" is one tenth.
@@ -19,7 +21,7 @@ pub fn parse(text: Str) -> Fraction {
 
 // Elimination makes numbers many times longer, so very long entries would freeze the page.
 pub fn parse_entry(text: Str) -> Fraction {
-  entry = parse(text)
+  entry = parse(text) catch :far_too_long { fail BadNumber.too_long }
   if entry.digits() > max_entry_digits { fail BadNumber.too_long }
   entry
 }
@@ -31,11 +33,14 @@ fn parse_unsigned(text: Str) -> Fraction {
 
   (units, after_point) = text.trim().cut('.')
   decimals = after_point else ""
-  quotient(parse_digits("{units}{decimals}"), Integer.from_int(10).pow(decimals.size))
+
+  // A link has the decimal as a fraction, so the power of ten is held to the same limit.
+  quotient(parse_digits("{units}{decimals}"), parse_digits("1{"0".repeat(decimals.size)}"))
 }
 
 fn parse_digits(text: Str) -> Integer {
-  digits = Nat.parse_decimal(text) else fail BadNumber.unreadable
+  if text.size > max_digits { fail BadNumber.far_too_long }
+  digits = Nat.parse_decimal(text, max_digits: max_digits) else fail BadNumber.unreadable
   digits.to_integer()
 }
 

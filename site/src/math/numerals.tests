@@ -18,7 +18,10 @@ test "anything else is refused" {
 expect parse("1/0") fails BadNumber.zero_denominator
 
 expect parse_entry("-999999999999/999999999998") succeeds
-expect parse_entry(each("1000000000000", "0.000000000001")) fails BadNumber.too_long
+
+expect parse_entry(
+  each("1000000000000", "0.000000000001", "7".repeat(5_001))
+) fails BadNumber.too_long
 
 test "a fraction reads back from its text" (top: Int, bottom: u32) {
   number = parse("{top}/{Int(bottom) + 1}")
