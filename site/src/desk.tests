@@ -1,5 +1,5 @@
 import test_tabs { BrowserTab, css, open_tab }
-import ./helpers { equations, step }
+import ./helpers { enter, equations, step }
 
 with test_tabs
 
@@ -35,6 +35,29 @@ test "a route that's been put away comes back, by Undo or by the browser's Back"
   expect not shows_the_swap(tab)
   if each(true, false) { tab.click("Undo") } else { tab.back() }
   expect shows_the_swap(tab)
+}
+
+test "undoing an erasure keeps the route that's been made since" {
+  tab = after_a_swap()
+  for label in ["Erase route 1", "Make my own move", "Make this move", "Undo"] { tab.click(label) }
+  expect equations(tab) == ["4x−y=2", "2x+3y=7"] and tab.count(css(".stop.yours")) == 2
+  tab.click("Your route 2, step 1")
+  expect equations(tab) == ["2x+3y=7", "−7y=−12"]
+}
+
+test "an Undo that puts away work on another system can be undone too" {
+  tab = after_a_swap()
+  for label in ["Three planes", "Make my own move", "Make this move", "Undo"] { tab.click(label) }
+  expect shows_the_swap(tab)
+  tab.click("Undo")
+  expect equations(tab)[1] == "−3/2y+5/2z=9/2"
+}
+
+test "a system that was typed in comes back by Undo, even if it has no routes" {
+  tab = open_tab("/")
+  enter(tab, "1 2 3; 4 5 6")
+  for label in ["Two lines", "Undo"] { tab.click(label) }
+  expect equations(tab) == ["x+2y=3", "4x+5y=6"]
 }
 
 test "going back to the bare address shows the first example again" {
