@@ -60,6 +60,53 @@ test "a system that was typed in comes back by Undo, even if it has no routes" {
   expect equations(tab) == ["x+2y=3", "4x+5y=6"]
 }
 
+// The examples and the method's own route can always be had again, so they don't count as work.
+fn has_the_work_of(tab: BrowserTab, earlier: Notebook) -> Bool {
+  now = saved(tab)
+  if now.system() != earlier.system() {
+    return earlier.attempts.size == 1
+      and Example.all.any(example => example.system() == earlier.system())
+  }
+
+  earlier.attempts[1..].all(
+    was => now.attempts.any(
+      kept => kept.written >= was.written
+        and kept.route.steps[..was.written] == was.route.steps[..was.written]
+    )
+  )
+}
+
+fn saved(tab: BrowserTab) -> Notebook {
+  (_, some(fragment)) = tab.address().cut('#') else panic("nothing has been saved")
+  link.decode(fragment.replace("%2F", "/")) else panic("the page wrote a damaged link")
+}
+
+table Deed    | labels: List<Text> {
+  move        | ["Rewind to the start", "Make my own move", "Make this move"]
+  finish      | ["Finish from here"]
+  erase       | ["Erase route 1"]
+  start_over  | ["Two lines"]
+  try_another | ["A contradiction"]
+  enter_one   | ["Enter a system", "Random", "Reduce it"]
+  undo        | ["Undo"]
+}
+
+fn Deed.try_on(self, tab: BrowserTab) {
+  for label in @labels {
+    if tab.is_visible(label) and tab.is_enabled(label) { tab.click(label) }
+  }
+}
+
+test "whatever is pressed, the student's work is still there, or Undo brings it back" {
+  tab = after_a_swap()
+  each(Deed.erase, Deed.try_another).try_on(tab)
+  each(Deed.move, Deed.enter_one, Deed.undo).try_on(tab)
+  before = saved(tab)
+  each(Deed.all).try_on(tab)
+  if not has_the_work_of(tab, before) { tab.click("Undo") }
+  expect has_the_work_of(tab, before)
+}
+
 test "going back to the bare address shows the first example again" {
   tab = after_a_swap()
   tab.back()
