@@ -29,10 +29,7 @@ pub live route = @book.route()
 pub live matrix = @book.matrix()
 pub live origins = trace.origins(@route, @book.position)
 
-pub fn open(start: Matrix) {
-  if @book.attempts.size > 1 { offer_undo("Started afresh, without your routes.", @book) }
-  turn_to(Notebook(start))
-}
+pub fn open(start: Matrix) { put_away_for(Notebook(start)) }
 
 pub fn set_free_value(column: Size, value: Int) { @free_values[column] = value }
 
@@ -137,10 +134,33 @@ fn turn_to(next: Notebook) {
   router.step("#{link.encode(@book)}")
 }
 
+fn put_away_for(next: Notebook) {
+  earlier = copy @book
+  turn_to(next)
+  was_entered = not Example.all.any(example => example.system() == earlier.system())
+  if earlier.attempts.size > 1 {
+    offer_undo("Your routes were put away.", earlier)
+  } else if was_entered and earlier.system() != next.system() {
+    offer_undo("Your last system was put away.", earlier)
+  }
+}
+
 action offer_undo(notice: Text, earlier: Notebook) {
   restart if running
 
-  if await toasts.show_with_button(notice, "Undo") { turn_to(earlier) }
+  if await toasts.show_with_button(notice, "Undo") { bring_back(earlier) }
+}
+
+// The student may have done more since Undo was offered, and that mustn't be lost either.
+fn bring_back(earlier: Notebook) {
+  later = @book
+  if earlier.system() == later.system() {
+    var both = copy earlier
+    both.take_in(later)
+    turn_to(both)
+  } else {
+    put_away_for(earlier)
+  }
 }
 
 task follow_address {

@@ -172,6 +172,37 @@ pub spec fn has_turns(route: Route, turns: [Turn]) -> Bool {
   }
 }
 
+// Adds whatever another notebook on the same system has that this one doesn't.
+pub fn Notebook.take_in(edit self, other: Notebook) {
+  proved require other.system() == @system()
+  claim @chosen == old @chosen and @position == old @position
+  claim every theirs in other.attempts { includes(@attempts, theirs) }
+
+  for done, theirs in other.attempts {
+    invariant every earlier in other.attempts[..done] { includes(@attempts, earlier) }
+
+    proof every_route_ends_at_the_same_matrix(theirs.route, @attempts[0].route)
+    @include(theirs)
+  }
+}
+
+fn Notebook.include(edit self, extra: Attempt) {
+  proved require extra.route.start() == @system() and extra.route.end() == @attempts[0].route.end()
+  claim @chosen == old @chosen and @position == old @position
+  claim includes(@attempts, extra)
+  claim every i, earlier in old @attempts { @attempts[i].route == earlier.route }
+
+  if @attempts.find_where(attempt => attempt.route == extra.route) is some(same) {
+    @attempts[same].written = max(@attempts[same].written, extra.written)
+  } else {
+    @attempts.push(extra)
+  }
+}
+
+pub spec fn includes(attempts: [Attempt], wanted: Attempt) -> Bool {
+  any attempt in attempts { attempt.route == wanted.route and attempt.written >= wanted.written }
+}
+
 pub fn Notebook.erase(edit self, attempt: Size) {
   require 0 < attempt < @attempts.size
   claim @attempts == (old @attempts).without(attempt)
