@@ -55,6 +55,13 @@ test "a factor that was typed is kept when the rows are changed" {
   expect equations(tab) == ["14x=13", "4x−y=2"]
 }
 
+test "a factor that was typed is kept when the same kind of move is chosen again" {
+  tab = composing()
+  tab.type("Factor", "3")
+  for label in ["Add", "Make this move"] { tab.click(label) }
+  expect equations(tab) == ["2x+3y=7", "10x+8y=23"]
+}
+
 test "rows can be swapped, and rewinding shows whose move it was" {
   tab = composing()
   tab.click("Swap")

@@ -37,6 +37,22 @@ test "cancelling leaves the work as it was" {
   expect step(tab) == "Step 1 of 9"
 }
 
+test "what's been typed is still there after Escape, until it's cancelled or sent" {
+  tab = open_tab("/")
+  for key in ["e", "7", "escape", "e"] { tab.press(key) }
+  expect tab.value("Row 1, x") == "7"
+  tab.click(each("Cancel", "Reduce it"))
+  for label in ["A free variable", "Enter a system"] { tab.click(label) }
+  expect tab.value("Row 1, x") == "1"
+}
+
+test "a form that was only looked at doesn't outlast its system" {
+  tab = open_tab("/")
+  for key in ["e", "escape"] { tab.press(key) }
+  for label in ["A free variable", "Enter a system"] { tab.click(label) }
+  expect tab.value("Row 1, x") == "1"
+}
+
 test "a blank system isn't impossible, since everything solves it" {
   tab = open_tab("/")
   for label in ["Enter a system", "Clear", "Reduce it"] { tab.click(label) }
