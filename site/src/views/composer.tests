@@ -1,5 +1,6 @@
 import test_tabs { BrowserTab, css, open_tab, role, wait }
 import ../helpers { equations, step, symbols }
+import ../keys { commands }
 
 with test_tabs
 
@@ -60,6 +61,20 @@ test "a factor that was typed is kept when the same kind of move is chosen again
   tab.type("Factor", "3")
   for label in ["Add", "Make this move"] { tab.click(label) }
   expect equations(tab) == ["2x+3y=7", "10x+8y=23"]
+}
+
+test "no key or button changes a typed factor, while the move is otherwise the same" {
+  tab = composing()
+  tab.type("Factor", "3")
+  if each(true, false) {
+    tab.press_in("Make this move", each(commands).keys)
+  } else {
+    tab.click(each(tab.texts(css(".bench button:enabled:not(.icon, .suggestions *)"))))
+  }
+
+  if tab.texts(css(".segmented [aria-pressed=true]")) == ["Add"] {
+    expect tab.value(css(".composer input")) == "3"
+  }
 }
 
 test "rows can be swapped, and rewinding shows whose move it was" {
