@@ -85,13 +85,22 @@ fn advance() {
 }
 
 pub fn propose(kind: Kind, source: Size, target: Size) {
-  interrupt()
-  @draft = Draft(@matrix, kind, source, target)
+  is_under_way =
+    @draft is some(begun) and (begun.kind, begun.source, begun.target) == (kind, source, target)
+  if not is_under_way {
+    interrupt()
+    @draft = Draft(@matrix, kind, source, target)
+  }
+
   Window.focus("make-move")
 }
 
 pub fn take_over() {
-  if @matrix.height() == 1 { propose(:scale, 0, 0) } else { propose(:add, 0, 1) }
+  match @draft {
+    some(begun) => propose(begun.kind, begun.source, begun.target)
+    none if @matrix.height() == 1 => propose(:scale, 0, 0)
+    none => propose(:add, 0, 1)
+  }
 }
 
 pub fn choose_rows(source: Size, target: Size) {

@@ -6,8 +6,11 @@ import ../desk
 import ../model/grid { BadCell, Grid, Side, max_side, right_side }
 import ../model/notation { unknown_names }
 
+// Escape is easy to press by mistake, so what had been typed is kept for the next time.
+var set_aside: Grid? = none
+
 pub view Editor(on.close) {
-  var typed = Grid.from_system(desk.system)
+  var typed = @set_aside else Grid.from_system(desk.system)
 
   // Half-typed numbers such as "-" aren't complained about until the form has been sent.
   var was_sent = false
@@ -21,10 +24,19 @@ pub view Editor(on.close) {
     }
 
     desk.open(system)
+    close(none)
+  }
+
+  fn escape() {
+    close(if @typed == Grid.from_system(desk.system) { none } else { @typed })
+  }
+
+  fn close(kept: Grid?) {
+    @set_aside = kept
     on.close()
   }
 
-  <dialog.AlertDialog class="editor" aria-label="Enter a system" on.close={on.close()}>
+  <dialog.AlertDialog class="editor" aria-label="Enter a system" on.close={escape()}>
     <form on.submit={send()}>
       <h2>"Enter a system"</h2>
       <div class="row">
@@ -52,7 +64,7 @@ pub view Editor(on.close) {
         >
           <Icon name={icons.dices}/>"Random"
         </button>
-        <button type="button" on.click={on.close()}>"Cancel"</button>
+        <button type="button" on.click={close(none)}>"Cancel"</button>
         <button class="primary">"Reduce it"</button>
       </footer>
     </form>
