@@ -1,4 +1,4 @@
-import test_tabs { css, open_tab, wait }
+import test_tabs { becomes_true, css, open_tab, wait }
 import ./helpers { equations, step, symbols }
 
 with test_tabs
@@ -75,6 +75,17 @@ test "the arrow keys are left to a field or a slider that has the focus" {
   tab.click("Make my own move")
   tab.press_in("Factor", "left")
   expect step(tab) == "Step 5 of 5" and tab.is_visible("Make this move")
+}
+
+test "the arrow keys scroll a matrix that's too wide for the window" {
+  tab = open_tab("/")
+  tab.resize(360, 740)
+  tab.click("Five unknowns")
+  tab.press_in("Finish from here", "tab")
+  before = tab.bounding_box(css("#row-1")).x
+  tab.press("right")
+  expect step(tab).starts_with("Step 0 of")
+  expect becomes_true(5s, () => tab.bounding_box(css("#row-1")).x < before)
 }
 
 test "the page fits a phone" {

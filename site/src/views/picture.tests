@@ -1,5 +1,5 @@
 import test_tabs { BrowserTab, css, open_tab, wait }
-import ../helpers { enter }
+import ../helpers { enter, step }
 
 with test_tabs
 
@@ -31,6 +31,17 @@ test "three planes cut each other into twelve pieces, and can be turned" {
   tab.point_at(css(".drawing svg"), 160.0, 100.0)
   tab.pointer_up()
   expect measure(tab, x_label, "x") > before
+}
+
+test "the arrow keys turn the planes, the way that a drag does" {
+  tab = open_tab("/")
+  tab.press_in("Make my own move", "tab")
+  x_label = css(".picture text", text: "x")
+  (key, axis, sign) =
+    each(("right", "x", 1.0), ("left", "x", -1.0), ("down", "y", 1.0), ("up", "y", -1.0))
+  before = measure(tab, x_label, axis)
+  tab.press(key)
+  expect (measure(tab, x_label, axis) - before) * sign > 0.0 and step(tab) == "Step 0 of 9"
 }
 
 test "a family's dot slides along the shared line" {
