@@ -88,6 +88,28 @@ test "the arrow keys scroll a matrix that's too wide for the window" {
   expect becomes_true(5s, () => tab.bounding_box(css("#row-1")).x < before)
 }
 
+test "whatever Tab reaches keeps the arrow keys if it has something to scroll" {
+  set_time_limit(120s)
+  system = "999999999989_123456789011_1~555555555557_987654321011_2"
+  tab = open_tab("/#{system}.{each("0_1.1", "0_4.4")}")
+  tab.resize(360, 740)
+  shown = step(tab)
+  var scrollers = 0
+  tab.focus("Five unknowns")
+  while not tab.is_focused("Return to step 1") {
+    tab.press("tab")
+    if not tab.overflows_horizontally(css(":focus")) { continue }
+    scrollers += 1
+    for key in ["left", "right"] {
+      tab.press(key)
+      expect step(tab) == shown
+    }
+  }
+
+  // There's the matrix, the next move's working or the answer, and two written steps.
+  expect scrollers == 4
+}
+
 test "the page fits a phone" {
   tab = open_tab("/")
   tab.resize(360, 740)
