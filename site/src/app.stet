@@ -18,7 +18,7 @@ var shows_help = false
 var listener = shortcuts.Listener()
 
 view Page() {
-  <main on.keydown={if @listener.press(event, commands) is some(chosen) { run(chosen) }}>
+  <main on.keydown={press(event)}>
     <header class="masthead">
       <hgroup>
         <h1>"Row Reduction Notebook"</h1>
@@ -61,6 +61,17 @@ view Examples() {
       {example.title}
     </button>
   }
+}
+
+fn press(event: KeyEvent) {
+  if event.key.starts_with("Arrow") and is_focus_on_scroller() { return }
+  if @listener.press(event, commands) is some(chosen) { run(chosen) }
+}
+
+fn is_focus_on_scroller() -> Bool {
+  focused = document.active_element else return false
+  focused.scroll_width > focused.client_width
+    and window.get_computed_style(focused).get_property_value("overflow-x") == "auto"
 }
 
 fn run(chosen: Action) {

@@ -90,7 +90,7 @@ test "the arrow keys scroll a matrix that's too wide for the window" {
 
 test "whatever Tab reaches keeps the arrow keys if it has something to scroll" {
   set_time_limit(120s)
-  system = "999999999989_123456789011_1~555555555557_987654321011_2"
+  system = "999999999989_1/123456789011_1~1/555555555557_987654321011_2"
   tab = open_tab("/#{system}.{each("0_1.1", "0_4.4")}")
   tab.resize(360, 740)
   shown = step(tab)

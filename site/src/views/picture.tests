@@ -31,17 +31,24 @@ test "three planes cut each other into twelve pieces, and can be turned" {
   tab.point_at(css(".drawing svg"), 160.0, 100.0)
   tab.pointer_up()
   expect measure(tab, x_label, "x") > before
+  tab.press("right")
+  expect step(tab) == "Step 1 of 9"
 }
 
 test "the arrow keys turn the planes, the way that a drag does" {
-  tab = open_tab("/")
-  tab.press_in("Make my own move", "tab")
-  x_label = css(".picture text", text: "x")
-  (key, axis, sign) =
-    each(("right", "x", 1.0), ("left", "x", -1.0), ("down", "y", 1.0), ("up", "y", -1.0))
+  (key, across, down) =
+    each(("right", 15.0, 0.0), ("left", -15.0, 0.0), ("down", 0.0, 15.0), ("up", 0.0, -15.0))
+  (tab, by_mouse) = (open_tab("/"), open_tab("/"))
+  (x_label, axis) = (css(".picture text", text: "x"), if down == 0.0 { "x" } else { "y" })
   before = measure(tab, x_label, axis)
+  by_mouse.point_at(css(".drawing svg"), 0.0, 0.0)
+  by_mouse.pointer_down()
+  by_mouse.point_at(css(".drawing svg"), across, down)
+  dragged = measure(by_mouse, x_label, axis) - before
+
+  tab.press_in("Make my own move", "tab")
   tab.press(key)
-  expect (measure(tab, x_label, axis) - before) * sign > 0.0 and step(tab) == "Step 0 of 9"
+  expect (measure(tab, x_label, axis) - before) * dragged > 0.0 and step(tab) == "Step 0 of 9"
 }
 
 test "a family's dot slides along the shared line" {

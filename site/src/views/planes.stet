@@ -8,6 +8,7 @@ import ../model/notation { unknown_names }
 
 const zoom = 90.0
 const radians_per_pixel = 0.01
+const pixels_per_key = 15.0
 
 var heading = 0.66
 var tilt = 0.3
@@ -28,8 +29,13 @@ pub view Planes(planes: [Plane?], dot: Vector?) {
   <svg
     viewBox="-160 -160 320 320"
     role="img"
-    aria-label="The rows, drawn as planes"
-    on.pointerdown={@pointers.press(event)}
+    aria-label="The rows, drawn as planes. The arrow keys turn them."
+    tabindex="0"
+    on.keydown={turn_by_key(event)}
+    on.pointerdown={
+      event.prevent_default()  // A drag doesn't take the focus, so the arrow keys still step.
+      @pointers.press(event)
+    }
     on.pointermove={if @pointers.move(event) is some(motion) { turn(motion) }}
     on.pointerup={_ = @pointers.lift(event)}
     on.pointercancel={@pointers.cancel(event)}
@@ -46,7 +52,7 @@ pub view Planes(planes: [Plane?], dot: Vector?) {
     if dot is some(point) {
       <circle class="solution" cx={project(point).x} cy={project(point).y} r="5.5"/>
     }
-    <text class="tip" x="158" y="156">"Drag to turn"</text>
+    <text class="tip" x="158" y="156">"Drag to turn, or Tab here and use the arrow keys"</text>
   </svg>
 }
 
@@ -64,6 +70,15 @@ view Cage() {
       }
     }
   }
+}
+
+fn turn_by_key(event: KeyEvent) {
+  motion = gestures.key(event, 10.0 * pixels_per_key, 10.0 * pixels_per_key) else return
+
+  // That motion is a scroll's, which goes the opposite way to a drag's.
+  turn(gestures.Motion { ..motion, dx: -motion.dx, dy: -motion.dy })
+  event.prevent_default()
+  event.stop_propagation()
 }
 
 fn turn(motion: gestures.Motion) {
