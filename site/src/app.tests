@@ -1,4 +1,4 @@
-import test_tabs { becomes_true, css, open_tab, wait }
+import test_tabs { BrowserTab, becomes_true, css, open_tab, wait }
 import ./helpers { equations, step, symbols }
 
 with test_tabs
@@ -118,6 +118,24 @@ test "the page fits a phone" {
     tab.click(label)
     expect not tab.overflows_horizontally(css("html"))
   }
+}
+
+// The window is as wide as an A4 sheet, inside its margins.
+fn expect_to_fit_on_paper(tab: BrowserTab) {
+  tab.resize(700, 1000)
+  tab.set_printing(true)
+  expect not tab.overflows_horizontally(css("html, .scroller, .answer"))
+}
+
+test "a printout has the whole of each equation" {
+  tab = open_tab("/")
+  for label in [
+    "Five unknowns", "Enter a system", "More unknowns", "Random", "Reduce it", "Finish from here",
+  ] {
+    tab.click(label)
+  }
+
+  expect_to_fit_on_paper(tab)
 }
 
 test "nothing that's done at random breaks the page" {
