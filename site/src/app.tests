@@ -1,3 +1,4 @@
+import random
 import test_tabs { BrowserTab, becomes_true, css, open_tab, wait }
 import ./helpers { equations, step, symbols }
 
@@ -136,6 +137,21 @@ test "a printout has the whole of each equation" {
   }
 
   expect_to_fit_on_paper(tab)
+}
+
+test "systems of two-digit numbers print whole, with each kind of result" {
+  set_time_limit(120s)
+  (height, unknowns) = each((6, 6), (6, 5), (4, 6), (3, 3))
+  var rng = random.new(height * unknowns)
+  rows = List.filled_by(
+    height,
+    _ => List.filled_by(unknowns + 1, _ => "{rng.below(199) - 99}").join("_"),
+  )
+  tab = open_tab("/#{rows.join("~")}.0_0.0")
+  for key in ["f", "left"] {
+    tab.press(key)
+    expect_to_fit_on_paper(tab)
+  }
 }
 
 test "nothing that's done at random breaks the page" {
