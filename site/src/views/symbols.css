@@ -31,3 +31,8 @@
 }
 .label { padding-right: 1.4em; color: var(--muted-foreground); text-align: right; }
 .line:not(.result) + .result { border-top: 1.5px solid; }
+
+/* This shrinks to fit the paper. --ems allows for a matrix too, so it overstates the width. */
+@media print {
+  .working { font-size: min(1.15rem, 120vw / var(--ems)); }
+}

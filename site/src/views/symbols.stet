@@ -1,8 +1,10 @@
 // Typesets numbers, sums and equations.
 import ../math/fraction { Fraction }
+import ../math/matrix { Matrix }
 import ../math/move { Move }
 import ../model/commentary { Line }
 import ../model/notation { Term, aligned_terms, formula_of, unknown_names }
+import ./tableau { width_in_ems }
 
 pub view Number(number: Fraction) {
   if number.is_negative() { "−" }
@@ -51,8 +53,9 @@ pub view Equation(row: [Fraction]) {
 // Equations stacked like a sum on paper, with a rule above the result.
 pub view Working(lines: [Line]) {
   first = lines.first() else return
+  ems = width_in_ems(Matrix { width: first.row.size, rows: lines.map(line => line.row) })
 
-  <div class="scroller">
+  <div class="scroller" style.--ems={ems}>
     <div class="working" style.--width={first.row.size}>
       for i, line in lines key i {
         <div class="line" class.result={line.is_result}>

@@ -53,3 +53,8 @@
 .zero { color: var(--muted-foreground); }
 .pivot > span { border-color: var(--highlight-edge); background: var(--highlight); }
 .cleared > span { border: 2px dashed var(--highlight-edge); }
+
+/* Paper doesn't scroll, so wide rows are set in smaller type. */
+@media print {
+  .tableau { font-size: min(1em, 75vw / var(--ems)); }
+}

@@ -35,7 +35,7 @@ pub fn width_in_ems(matrix: Matrix) -> Int {
 }
 
 pub view Tableau(matrix: Matrix, children: view()) {
-  <div class="scroller">
+  <div class="scroller" style.--ems={width_in_ems(matrix)}>
     <div class="tableau" style.--width={matrix.width}>children()</div>
   </div>
 }
