@@ -200,7 +200,9 @@ fn Notebook.include(edit self, extra: Attempt) {
 }
 
 pub spec fn includes(attempts: [Attempt], wanted: Attempt) -> Bool {
-  any attempt in attempts { attempt.route == wanted.route and attempt.written >= wanted.written }
+  any attempt in attempts {
+    attempt.route == wanted.route and attempt.written >= wanted.written
+  }
 }
 
 pub fn Notebook.erase(edit self, attempt: Size) {
