@@ -69,7 +69,7 @@ view FreeVariable(column: Size) {
 }
 
 view Point() {
-  values = desk.solution else return
+  values = desk.solution else panic("this is drawn only for a system that has a solution")
 
   "(" <i>{@names.join(", ")}</i> ") = ("
   for i, number in values key i {
@@ -80,7 +80,7 @@ view Point() {
 }
 
 view Check() {
-  values = desk.solution else return
+  values = desk.solution else panic("this is drawn only for a system that has a solution")
 
   <p class="why">"Put back in the original equations:"</p>
   <ul class="substitutions math">
@@ -96,7 +96,7 @@ view Check() {
 }
 
 view Impossible() {
-  found = first_contradiction(desk.book.route()) else return
+  found = first_contradiction(desk.book.route()) else panic("an impossible system has one")
 
   <div class="prose">
     <h3 class="eyebrow impossible">"No solution"</h3>
