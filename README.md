@@ -22,6 +22,17 @@ It's written in Stet, whose pages are experimental, and has only been tried in C
     stet test --thorough --scripts    # runs the tests, some of them in Chromium
     stet release                      # writes the site to site/dist
 
+## Open questions for the owner
+
+- **Should a factor have a lower limit than 5,000 digits?** A 6 KB link with three factors of 1,000
+  digits stalls the tab for about 7 seconds. A lower limit would refuse some legal moves.
+- **Should work be kept anywhere but the address?** Closing the tab leaves it only in the browser's
+  history, and a reload loses a system or a move that's half typed.
+- **Should a link have a checksum?** One that's cut short can still be valid, and then opens with
+  fewer moves or another factor. Links that people already have would need an exception.
+- **Should long numbers print some other way?** Wide rows shrink to fit the paper, which is tested
+  for entries of two digits. With long fractions, they can be too small to read, or be cut off.
+
 ## The rules, and what's proved
 
 A solution here is one in rational numbers. The proofs build on the claims of Stet's big integers.
@@ -43,7 +54,9 @@ A solution here is one in rational numbers. The proofs build on the claims of St
 | The move that you set up is allowed just when it's legal, and has the kind, the rows and the factor that you gave, as that factor was read. | model/draft.stet |
 | Your move is recorded as yours, after the steps that led to it. It changes no route but the one that you end up on. | model/notebook.stet |
 | Within a notebook, nothing but erasing loses a written step, and nothing changes the system or the method's own route. | model/notebook.stet |
-| Going to a step changes no route's moves. Erasing removes just that route, and keeps your place unless you were on it. Replaying a link's route adds one, or nothing if it's refused, and leaves the others alone. | model/notebook.stet |
+| Going to a step changes no route's moves. Erasing removes just that route, and keeps your place unless you were on it. Replaying a link's route adds one that has each of its moves, or nothing if it's refused, and leaves the others alone. | model/notebook.stet |
+| No route is listed twice, unless the notebook came from a link that has it twice. | model/notebook.stet |
+| Merging two notebooks on one system, as Undo does, keeps every written step of both. | model/notebook.stet |
 
 ### Where the proofs stop
 
@@ -68,6 +81,8 @@ others have fractions and decimals of up to 12 digits, with rows that depend on 
 - Whether your move starts a new route or carries on with the one that you're on.
 - That a saved link is accepted, and gives back the same notebook. Its moves go through the proved
   rules.
+- That Undo is offered whenever a button puts your work away, and that it's given the right notebook.
+- That the method's steps are marked as its own, and how much work it takes to open a link.
 - The map of routes, and the picture, which uses floats but never feeds back into a matrix.
 - All that the page draws and does, including dragging, playing, the keys, and passing the right
   values to the proved functions.
@@ -82,7 +97,14 @@ others have fractions and decimals of up to 12 digits, with rows that depend on 
 - A factor isn't held to 12 digits, since clearing an entry can take far more. You can type 40
   characters more than the longest suggestion has. No number of over 5,000 digits is read.
 - A route is worked out all at once. That's quick for a textbook problem, but six equations full of
-  nine-digit fractions take several seconds.
+  12-digit fractions take a second or two, and each route in a link adds to that.
+- Undo is offered for the last route that you erased, or the last routes or typed system that you
+  replaced. It keeps what you've done since, or on another system offers to bring that back. The
+  browser's Back goes further.
+- Escape closes the editor, and keeps what you've typed for the next time. Cancel discards it.
+- A factor that you've typed is kept when you choose other rows, but not another kind of move.
+- The arrow keys step through the route, unless you've tabbed to something that uses them: a field,
+  a slider, the planes, or anything that's wide enough to scroll.
 
 ## Stet's parts
 
