@@ -178,9 +178,7 @@ pub fn Notebook.take_in(edit self, other: Notebook) {
   claim @chosen == old @chosen and @position == old @position
   claim every theirs in other.attempts { includes(@attempts, theirs) }
 
-  for done, theirs in other.attempts {
-    invariant every earlier in other.attempts[..done] { includes(@attempts, earlier) }
-
+  for theirs in other.attempts {
     proof every_route_ends_at_the_same_matrix(theirs.route, @attempts[0].route)
     @include(theirs)
   }
