@@ -4,7 +4,8 @@ A web page that reduces a system of linear equations in exact fractions. You can
 step, and Gauss-Jordan elimination finishes from wherever you leave off.
 
 - **Enter a system** of up to six equations in six unknowns, or pick an example. An entry is a whole
-  number, a fraction or a decimal, with up to 12 digits above and below the line.
+  number, a fraction or a decimal, with up to 12 digits above and below the line. Wherever you type
+  a number, a hyphen, a minus sign or an en dash makes it negative.
 - **Play or step** through the method. It rings each pivot, says why it moves, and works the move out
   on the equations. With two or three unknowns, the rows are also drawn as lines or planes.
 - **Take over.** Rewind, and drag one row onto another to add or swap, or click a row to multiply
@@ -12,6 +13,8 @@ step, and Gauss-Jordan elimination finishes from wherever you leave off.
 - **Compare routes.** A map shows where each of yours branched off, and how many moves it takes.
 - **Read the result:** one solution, a family whose free variables you can slide, or a contradiction
   added up from the original rows.
+- **Check your working.** Type the matrices that you wrote on paper, and the page finds the first
+  slip. The ones that are right become a route of yours.
 
 The notebook is kept in the page's address, so you can reload it, bookmark it or send it.
 
@@ -22,16 +25,34 @@ It's written in Stet, whose pages are experimental, and has only been tried in C
     stet test --thorough --scripts    # runs the tests, some of them in Chromium
     stet release                      # writes the site to site/dist
 
-## Open questions for the owner
+## Check my working
 
-- **Should a factor have a lower limit than 5,000 digits?** A 6 KB link with three factors of 1,000
-  digits stalls the tab for about 7 seconds. A lower limit would refuse some legal moves.
-- **Should work be kept anywhere but the address?** Closing the tab leaves it only in the browser's
-  history, and a reload loses a system or a move that's half typed.
-- **Should a link have a checksum?** One that's cut short can still be valid, and then opens with
-  fewer moves or another factor. Links that people already have would need an exception.
-- **Should long numbers print some other way?** Wide rows shrink to fit the paper, which is tested
-  for entries of two digits. With long fractions, they can be too small to read, or be cut off.
+- **What you give.** Up to 30 matrices, a row to a line, with blank lines between them. Spaces and
+  tabs separate entries, and `|`, `[` and `]` count as spaces. The first is the system, and all have
+  its shape and the editor's limits. Other text changes nothing, and you're told its first faulty
+  line. The text is kept until another system is opened.
+- **A matrix is right** just when legal moves, however many, lead to it from the one before. So **a
+  slip passes if legal moves could have made it**, even if they aren't the moves that you meant.
+- **Checking stops at the first that isn't right.** Each of its rows that isn't a sum of multiples of
+  the rows before is marked, with what the solution gives there if the system has just one. If no
+  row is marked, an equation was lost.
+- **Your route** passes through each right matrix in order, and the method finishes from the last.
+  It uses one move where that's enough. Where each changed row was just multiplied, or just given a
+  multiple of an unchanged row, it uses one for each, top row first. Otherwise the page fills in
+  legal moves, and says so.
+- **None of your work is lost.** On the open system the route joins the notebook, unless it's there
+  already. Another system replaces the notebook, with Undo, as it does from the editor.
+
+## Limits
+
+- A factor can have 5,000 digits, and long ones are slow. A 6 KB link with three factors of 1,000
+  digits stalls the tab for about 7 seconds.
+- Work is kept only in the address. Closing the tab leaves it only in the browser's history. A reload
+  loses a system or a move that's half typed, and the text and the verdict of "Check my working".
+- A link has no checksum. One that's cut short can still be valid, and then opens with fewer moves or
+  another factor.
+- Wide rows shrink to fit the paper, which is tested for entries of two digits. With long fractions,
+  they can be too small to read, or be cut off.
 
 ## The rules, and what's proved
 
@@ -90,7 +111,10 @@ others have fractions and decimals of up to 12 digits, with rows that depend on 
 ## Choices where the brief is silent
 
 - The last column is reduced too, so an impossible system always ends with 0 = 1. Otherwise two
-  routes could end differently. The trace shows the first contradiction on your route.
+  routes could end differently. The trace shows the first contradiction on your route, and if that
+  isn't 0 = 1, the result says why they differ.
+- Every example fits a phone that's 390 pixels wide, with no sideways scrolling. When an answer wraps,
+  a minus sign stays with its number.
 - The method takes a 1 as its pivot if there's one to be had, and otherwise the first entry that
   isn't 0.
 - Adding zero times a row is refused too. So is adding a row to itself, which could wipe it out.
