@@ -12,9 +12,9 @@ pub table BadNumber | message: Str {
   far_too_long      | "That has too many digits. The most is {max_digits.with_commas()}."
 }
 
-// A decimal is read exactly, so "0.1" is one tenth.
+// A decimal is read exactly, so "0.1" is one tenth. Word processors turn a minus into an en dash.
 pub fn parse(text: Str) -> Fraction {
-  plain = text.trim().replace("−", "-")
+  plain = text.trim().replace("−", "-").replace("–", "-")
   if plain.strip_prefix("-") is some(rest) { return parse_unsigned(rest).negated() }
   parse_unsigned(plain.strip_prefix("+") else plain)
 }

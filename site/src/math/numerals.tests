@@ -10,6 +10,11 @@ test "whole numbers, fractions and decimals are read exactly, in lowest terms" {
   expect reads_as("3.") == "3"
 }
 
+test "an en dash reads as a minus, and only where a minus could be" {
+  expect reads_as("–6/4") == "-3/2"
+  expect parse(each("–", "–-1", "1–2", "1/–2")) fails BadNumber.unreadable
+}
+
 test "anything else is refused" {
   text = each("", "-", ".", "x", "1/", "/2", "--1", "1/-2", "1/2/3", "1.2.3", "1 1/2", "1e3", "1,5")
   expect parse(text) fails BadNumber.unreadable
