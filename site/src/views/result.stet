@@ -4,7 +4,7 @@ import ../geometry/frame { free_range }
 import ../math/fraction { Fraction }
 import ../math/outcome { Direction }
 import ../model/answer { first_contradiction, formulas, substitutions }
-import ../model/notation { unknown_names }
+import ../model/notation { number_text, unknown_names }
 import ./symbols { Number, Sum, Working }
 
 live names = unknown_names(desk.system.unknowns())
@@ -109,6 +109,13 @@ view Impossible() {
         "the original rows, so anything that solved them would have to make it true."
       }
     </p>
+    if not found.constant.is_one() {
+      constant = number_text(found.constant)
+      <p class="why difference">
+        "The matrix now shows 0 = 1 because later moves reduced the last column too, and made its "
+        "pivot 1. It’s the same contradiction: divide both sides of 0 = {constant} by {constant}."
+      </p>
+    }
   </div>
   if found.step > 0 {
     <div class="check">

@@ -1,5 +1,5 @@
 import test_tabs { css, open_tab }
-import ../helpers { enter, symbols }
+import ../helpers { enter, equations, symbols }
 import ../math/helpers as math { long_system }
 import ../model/link
 import ../model/notebook { Notebook }
@@ -44,6 +44,15 @@ test "a contradiction is pointed out when it appears, and is traced to the origi
     and tab.has_text(css(".outcome"), "Row 3 came to say this at step 5.")
   expect symbols(tab, ".outcome .label") == ["2R₁", "−R₂", "R₃", "total"]
   expect symbols(tab, ".outcome .equation") == ["2x−2y−2z=2", "−x−y+3z=−3", "−x+3y−z=15", "0=14"]
+}
+
+test "the result says why its contradiction isn't the matrix's 0 = 1, unless it is" {
+  tab = open_tab("/#1_2_3~2_4_13.0_9.9")
+  expect symbols(tab, ".answer") == ["0=7"] and equations(tab)[1] == "0=1"
+  expect tab.has_text(css(".difference"), "The matrix now shows 0 = 1 because later moves")
+  expect tab.has_text(css(".difference"), "divide both sides of 0 = 7 by 7.")
+  tab.visit("/#1_2_3~2_4_7.0_9.9")
+  expect symbols(tab, ".answer") == ["0=1"] and tab.count(css(".difference")) == 0
 }
 
 // The right sides were worked out from the solution, by another program.
