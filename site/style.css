@@ -92,6 +92,9 @@ main {
 .math { font-family: var(--font-math); font-variant-emoji: text; }
 .scroller { max-width: 100%; overflow: auto hidden; }
 
+/* A line could otherwise break between a sign and its number. */
+.unbroken { white-space: nowrap; }
+
 @media (max-width: 40rem) {
   :root { --cell: 2.1em; --gutter: 0.6em; }
   main { padding-inline: 0.5rem; }

@@ -7,6 +7,8 @@ import ../model/answer { first_contradiction, formulas, substitutions }
 import ../model/notation { number_text, unknown_names }
 import ./symbols { Number, Sum, Working }
 
+const no_break_space = "\u{a0}"
+
 live names = unknown_names(desk.system.unknowns())
 
 pub view Result() {
@@ -71,12 +73,15 @@ view FreeVariable(column: Size) {
 view Point() {
   values = desk.solution else panic("this is drawn only for a system that has a solution")
 
-  "(" <i>{@names.join(", ")}</i> ") = ("
+  "(" <i>{@names.join(", ")}</i> ") ="
   for i, number in values key i {
-    if i > 0 { ", " }
-    <Number number={number}/>
+    " "
+    <span class="unbroken">
+      if i == 0 { "(" }
+      <Number number={number}/>
+      if i == values.size - 1 { ")" } else { "," }
+    </span>
   }
-  ")"
 }
 
 view Check() {
@@ -86,7 +91,7 @@ view Check() {
   <ul class="substitutions math">
     for i, line in substitutions(desk.system, values) key i {
       <li>
-        "{line.text()} "
+        "{line.text().replace("− ", "−{no_break_space}")} "
         <span class={if line.holds() { "solved" } else { "wrong" }}>
           {line.mark()}
         </span>
@@ -100,7 +105,9 @@ view Impossible() {
 
   <div class="prose">
     <h3 class="eyebrow impossible">"No solution"</h3>
-    <p class="answer math">"0 = " <Number number={found.constant}/></p>
+    <p class="answer math">
+      "0 = " <span class="unbroken"><Number number={found.constant}/></span>
+    </p>
     <p class="why">
       if found.step == 0 {
         "Row {found.row + 1} said this as it was entered, and no values can make it true."

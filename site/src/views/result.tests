@@ -113,3 +113,20 @@ test "whatever result is read off the page is true of the original system" {
   expect_to_solve(sums.map(text => read_sum(text, letters)), system)
   expect symbols(tab, ".substitutions li").count(text => text.ends_with("✓")) == system.height()
 }
+
+test "a minus stays on the same line as its fraction, wherever an answer wraps" {
+  set_time_limit(120s)
+  rows = [
+    "7_3_-2_5_1_9_4", "2_-8_1_4_6_3_-7", "5_1_9_-3_2_8_1", "-4_6_2_7_-9_1_5", "3_2_-6_1_8_-5_9",
+    "1_9_4_-2_3_7_-6",
+  ]
+
+  // All six have one solution, and the first two have a family with long formulas.
+  tab = open_tab("/#{rows[..each(6, 2)].join("~")}.0_99.99")
+  for width in 250..=450 by 20 {
+    tab.resize(width, 800)
+    heights = tab.bounding_boxes(css(".answer .unbroken")).map(box => box.height)
+    line = tab.bounding_boxes(css(".answer .fraction"))[0].height
+    expect heights.size >= 6 and heights.all(height => height <= line)
+  }
+}

@@ -11,6 +11,9 @@
 
 .formula { margin: 0; font-size: 1.45em; line-height: 1.8; overflow-wrap: anywhere; }
 
+/* A whole factor can be many lines long. */
+.formula .unbroken:not(:has(.fraction)) { white-space: normal; }
+
 .equation { display: grid; grid-template-columns: subgrid; align-items: center; }
 .equation > span { display: flex; align-items: center; justify-content: end; white-space: pre; }
 .equation > :empty { min-width: 1.1em; }

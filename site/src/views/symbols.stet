@@ -26,7 +26,10 @@ view SignedTerm(term: Term) {
 }
 
 pub view Sum(terms: [Term]) {
-  for i, term in terms key i { <SignedTerm term={term}/> }
+  for i, term in terms key i {
+    if i > 0 { " " }
+    <span class="unbroken"><SignedTerm term={term}/></span>
+  }
 }
 
 pub view MoveFormula(move: Move) {
