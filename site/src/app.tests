@@ -79,9 +79,8 @@ test "the arrow keys are left to a field or a slider that has the focus" {
 }
 
 test "the arrow keys scroll a matrix that's too wide for the window" {
-  tab = open_tab("/")
+  tab = open_tab("/#100001_200002_300003_400004_500005_6~1_3_1_0_0_4.0_0.0")
   tab.resize(360, 740)
-  tab.click("Five unknowns")
   tab.press_in("Finish from here", "tab")
   before = tab.bounding_box(css("#row-1")).x
   tab.press("right")
@@ -119,6 +118,35 @@ test "the page fits a phone" {
     tab.click(label)
     expect not tab.overflows_horizontally(css("html"))
   }
+}
+
+test "no step of any example scrolls sideways on a phone" {
+  set_time_limit(120s)
+  example = each(Example.all)
+  tab = open_tab("/")
+  tab.resize(390, 800)
+  tab.click(example.title)
+  loop {
+    expect equations(tab).size == example.rows.size
+    expect not tab.overflows_horizontally(css("html, .scroller, .answer, .member"))
+    if tab.is_disabled("Next") { break }
+    tab.press("right")
+  }
+}
+
+test "on a phone, a wide matrix has all of its equations under it" {
+  tab = open_tab("/")
+  tab.resize(390, 800)
+  tab.click("Five unknowns")
+  var bottom = 0.0
+  for box in tab.bounding_boxes(css(".rows .entries"))
+      + tab.bounding_boxes(css(".rows .equation")) {
+    expect box.y.round() >= bottom.round()
+    bottom = box.y + box.height
+  }
+
+  frame = tab.bounding_box(css(".rows .scroller"))
+  expect bottom <= frame.y + frame.height
 }
 
 // The window is as wide as an A4 sheet, inside its margins.

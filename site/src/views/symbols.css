@@ -14,7 +14,12 @@
 /* A whole factor can be many lines long. */
 .formula .unbroken:not(:has(.fraction)) { white-space: normal; }
 
-.equation { display: grid; grid-template-columns: subgrid; align-items: center; }
+.equation {
+  display: grid;
+  grid-column: span calc(var(--width) + 1);
+  grid-template-columns: subgrid;
+  align-items: center;
+}
 .equation > span { display: flex; align-items: center; justify-content: end; white-space: pre; }
 .equation > :empty { min-width: 1.1em; }
 .operator { margin-right: auto; }
@@ -34,6 +39,11 @@
 }
 .label { padding-right: 1.4em; color: var(--muted-foreground); text-align: right; }
 .line:not(.result) + .result { border-top: 1.5px solid; }
+
+@media screen and (max-width: 40rem) {
+  .working { font-size: 1rem; }
+  .label { padding-right: 0.8em; }
+}
 
 /* This shrinks to fit the paper. --ems allows for a matrix too, so it overstates the width. */
 @media print {

@@ -38,11 +38,12 @@ pub view MoveFormula(move: Move) {
   <p class="formula math"><i>{formula.row}</i> " {formula.arrow} " <Sum terms={formula.sum}/></p>
 }
 
-// This goes in a grid, whose columns line its terms up with those of the equations around it.
+// This goes in a grid, whose columns line its terms up with those of the equations around it. The
+// grid's `--width` is the size of a row.
 pub view Equation(row: [Fraction]) {
   last = row.size - 1
 
-  <span class="equation math" style.grid-column="span {last + 2}">
+  <span class="equation math">
     for i, place in aligned_terms(row, unknown_names(last)) key i {
       <span>
         if place is some(term) { <SignedTerm term={term}/> }

@@ -19,6 +19,7 @@
 .entries {
   position: relative;
   display: grid;
+  grid-column: span var(--width);
   grid-template-columns: subgrid;
   align-self: stretch;
   margin-inline: 0.5em var(--gutter, 1.5em);
@@ -53,6 +54,22 @@
 .zero { color: var(--muted-foreground); }
 .pivot > span { border-color: var(--highlight-edge); background: var(--highlight); }
 .cleared > span { border: 2px dashed var(--highlight-edge); }
+
+/* Each equation shares its row's columns, and is moved down by the height of the matrix. */
+.equation-name { display: none; color: var(--ink); text-align: right; }
+@media screen and (max-width: 40rem) {
+  .stacked {
+    --drop: calc(var(--height) * 2.4em + 0.4em);
+    grid-template-columns: auto repeat(var(--width), auto) auto;
+    padding-bottom: var(--drop);
+  }
+  .stacked .tableau-row > :global(*) { grid-area: 1 / 1; }
+  .stacked .tableau-row > .entries,
+  .stacked .tableau-row > :global(.equation) { grid-column: 2 / -1; margin-inline: 0.5em 0; }
+  .stacked .entry:last-child { grid-column: span 2; }
+  .equation-name { display: block; }
+  .equation-name, .stacked :global(.equation) { position: relative; top: var(--drop); }
+}
 
 /* Paper doesn't scroll, so wide rows are set in smaller type. */
 @media print {

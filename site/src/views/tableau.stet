@@ -2,6 +2,7 @@
 import ../math/matrix { Matrix }
 import ../math/outcome { is_contradiction }
 import ../math/route { Pivot, Step }
+import ../model/notation { row_name }
 import ./symbols { Equation, Number }
 
 // The entries that a step of the method is about.
@@ -34,9 +35,19 @@ pub fn width_in_ems(matrix: Matrix) -> Int {
   ems
 }
 
+// On a phone, a matrix that's this wide has its equations under it, and not beside it.
+fn is_stacked(matrix: Matrix) -> Bool { matrix.unknowns() > 3 }
+
 pub view Tableau(matrix: Matrix, children: view()) {
   <div class="scroller" style.--ems={width_in_ems(matrix)}>
-    <div class="tableau" style.--width={matrix.width}>children()</div>
+    <div
+      class="tableau"
+      class.stacked={is_stacked(matrix)}
+      style.--width={matrix.width}
+      style.--height={matrix.height()}
+    >
+      children()
+    </div>
   </div>
 }
 
@@ -51,7 +62,7 @@ pub view TableauRow(
 ) {
   <div class="tableau-row ink-{origin}" class.contradiction={is_contradiction(matrix, row)} ...>
     children()
-    <span class="entries math" style.grid-column="span {matrix.width}">
+    <span class="entries math">
       for column, entry in matrix.rows[row] key column {
         here = Pivot { row, column }
         <span
@@ -64,6 +75,9 @@ pub view TableauRow(
         </span>
       }
     </span>
+    if is_stacked(matrix) {
+      <i class="equation-name math" aria-hidden="true">{row_name(row)}</i>
+    }
     <Equation row={matrix.rows[row]}/>
   </div>
 }
