@@ -16,6 +16,9 @@ pub fn text_of(matrix: Matrix) -> Text {
   matrix.rows.map(row => row.map(entry => "{entry}").join(" ")).join("; ")
 }
 
+// In `working`, a semicolon stands for a new line, and → for a blank line.
+pub fn as_typed(working: Str) -> Text { working.replace("; ", "\n").replace(" → ", "\n\n") }
+
 pub fn finished(start: Matrix) -> Route {
   var worked = Route(start)
   finish(edit worked)
