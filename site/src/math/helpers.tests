@@ -3,6 +3,7 @@ import ../model/grid { Side, max_side }
 import ./fraction { Fraction }
 import ./matrix { Matrix }
 import ./method { finish }
+import ./move { Move }
 import ./numerals
 import ./route { Route }
 
@@ -26,6 +27,28 @@ pub fn finished(start: Matrix) -> Route {
 }
 
 pub type Small = Int where -2 <= it <= 3
+
+pub type Index = Int where 0 <= it < max_side
+
+// Stands for a move on a matrix of any height.
+pub type Mix = swap(Index, Index) | scale(Index, Small) | add(Index, Index, Small)
+
+// Makes those of the moves that are legal.
+pub fn mixed(start: Matrix, mixes: [Mix]) -> Matrix {
+  var matrix = start
+  height = start.height()
+  for mix in mixes {
+    move: Move = match mix {
+      :swap(first, second) => :swap(first % height, second % height)
+      :scale(row, factor) => :scale(row % height, Fraction(factor))
+      :add(source, target, factor) => :add(source % height, target % height, Fraction(factor))
+    }
+
+    if move.refusal(matrix.height()) is none { matrix = matrix.after(move) }
+  }
+
+  matrix
+}
 
 // Stands for two systems, of any size that the page takes.
 pub data Sample {

@@ -19,6 +19,15 @@ pub fn finish(edit route: Route) {
   carry_on(edit route, none)
 }
 
+// The method's own route from this matrix.
+pub fn reduce(start: Matrix) -> Route {
+  claim result.start() == start and is_reduced(result.end())
+
+  var route = Route(start)
+  finish(edit route)
+  route
+}
+
 // Works a column at a time, until the route has `enough` steps or there's nothing left to do.
 pub fn carry_on(edit route: Route, enough: Size?) {
   claim is_reduced(route.end()) or (enough is some(count) and route.steps.size >= count)

@@ -31,6 +31,15 @@ pub fn Move.refusal(self, height: Size) -> Refusal? {
   }
 }
 
+// The move that undoes this one.
+pub fn Move.inverse(self) -> Move {
+  match self {
+    :swap(_, _) => self
+    :scale(row, factor) => :scale(row, factor.reciprocal())
+    :add(source, target, factor) => :add(source, target, factor.negated())
+  }
+}
+
 // The row that the move reads from.
 pub fn Move.source(self) -> Size {
   match self {

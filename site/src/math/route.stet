@@ -43,6 +43,38 @@ pub fn Route.up_to(self, count: Size) -> Route {
   Route { matrices: @matrices[..count + 1], steps: @steps[..count] }
 }
 
+pub fn Route.append(edit self, rest: Route) {
+  proved require rest.start() == @end()
+  claim @steps == old @steps + rest.steps and @end() == rest.end()
+  claim @continues(old self)
+
+  @matrices.extend(rest.matrices[1..])
+  @steps.extend(rest.steps)
+}
+
+// The way back, on which the student undoes each move.
+pub fn Route.reversed(self) -> Route {
+  claim result.start() == @end() and result.end() == @start()
+  claim result.is_by_student()
+
+  var back = Route(@end())
+  for i in reverse 0..@steps.size {
+    step = Step { move: @steps[i].move.inverse(), author: :student }
+    back.append(Route { matrices: [@matrices[i + 1], @matrices[i]], steps: [step] })
+  }
+
+  back
+}
+
+pub spec fn Route.is_by_student(self) -> Bool {
+  every step in @steps { step.author == :student }
+}
+
+// Whether legal moves, however many, lead from one matrix to the other.
+pub spec fn leads_to(from: Matrix, to: Matrix) -> Bool {
+  any route: Route { route.start() == from and route.end() == to }
+}
+
 pub spec fn Route.continues(self, earlier: Route) -> Bool {
   earlier.steps.size <= @steps.size
     and (every i in 0..earlier.steps.size { @steps[i] == earlier.steps[i] })

@@ -1,7 +1,7 @@
 // A notebook holds one system, every route that's been tried on it, and the step that's showing.
 import ../math/echelon { is_reduced }
 import ../math/matrix { Matrix, is_move }
-import ../math/method { carry_on, finish }
+import ../math/method { carry_on, finish, reduce }
 import ../math/move { Move }
 import ../math/outcome { Outcome, outcome_of }
 import ../math/route { Route, Step, every_route_ends_at_the_same_matrix }
@@ -52,9 +52,7 @@ pub spec fn keeps_what_is_written(before: [Attempt], after: [Attempt]) -> Bool {
 pub fn Notebook.new(system: Matrix) -> Notebook {
   claim result.system() == system and result.attempts.size == 1
 
-  var by_method = Route(system)
-  finish(edit by_method)
-  Notebook { attempts: [Attempt { route: by_method, written: 0 }], chosen: 0, position: 0 }
+  Notebook { attempts: [Attempt { route: reduce(system), written: 0 }], chosen: 0, position: 0 }
 }
 
 pub fn Notebook.system(self) -> read Matrix { @attempts[0].route.start() }
