@@ -134,6 +134,27 @@ pub fn Notebook.play(edit self, move: Move) {
   }
 }
 
+// Lets the method finish these moves of the student's, and goes to the step where they leave off.
+pub fn Notebook.follow(edit self, begun: Route) {
+  require begun.start() == @system()
+  claim @route().continues(begun) and @position == begun.steps.size
+
+  // Every route stays as it was, and there's one more at most. With no moves, there's no more.
+  claim every i, earlier in old @attempts { @attempts[i].route == earlier.route }
+  claim @attempts.size <= old @attempts.size + min(begun.steps.size, 1)
+
+  if begun.steps.is_empty() {
+    @go_to(0, 0)
+    return
+  }
+
+  var whole = begun
+  finish(edit whole)
+  proof every_route_ends_at_the_same_matrix(whole, @attempts[0].route)
+  listed = @include(Attempt { route: whole, written: 0 })
+  @go_to(listed, begun.steps.size)
+}
+
 // Adds the route on which the student took these turns, and the method made all the other moves.
 pub fn Notebook.replay(edit self, turns: [Turn], written: Size) {
   claim if fails { identical(self, old self) }
@@ -178,20 +199,24 @@ pub fn Notebook.take_in(edit self, other: Notebook) {
 
   for theirs in other.attempts {
     proof every_route_ends_at_the_same_matrix(theirs.route, @attempts[0].route)
-    @include(theirs)
+    _ = @include(theirs)
   }
 }
 
-fn Notebook.include(edit self, extra: Attempt) {
+// Returns the route's place in the list.
+fn Notebook.include(edit self, extra: Attempt) -> Size {
   proved require extra.route.start() == @system() and extra.route.end() == @attempts[0].route.end()
   claim @chosen == old @chosen and @position == old @position
   claim includes(@attempts, extra)
+  claim result < @attempts.size <= old @attempts.size + 1 and @attempts[result].route == extra.route
   claim every i, earlier in old @attempts { @attempts[i].route == earlier.route }
 
   if @attempts.find_where(attempt => attempt.route == extra.route) is some(same) {
     @attempts[same].written = max(@attempts[same].written, extra.written)
+    same
   } else {
     @attempts.push(extra)
+    @attempts.size - 1
   }
 }
 

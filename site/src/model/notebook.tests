@@ -75,3 +75,24 @@ test "a replay that's refused partway adds nothing" {
   expect book.replay(turns, 3) fails Refusal.zero_factor
   expect book == fresh()
 }
+
+test "a route that's followed joins the others once, and keeps what's been written of it" {
+  var book = fresh(), begun = Route(fresh().system())
+  begun.push(:scale(0, Fraction(2)), :student)
+  book.play(:swap(0, 1))
+  earlier = copy book.attempts
+  book.follow(begun)
+  book.go_to(2, 3)
+  book.go_to(1, 1)
+  book.follow(begun)
+  expect book.attempts.size == 3 and book.attempts[..2] == earlier
+  expect (book.chosen, book.position) == (2, 1) and book.attempts[2].written == 3
+}
+
+test "following the moves that were played, or no moves, adds no route" {
+  var book = fresh()
+  book.play(:swap(0, 1))
+  count = each(0, 1)
+  book.follow(book.route().up_to(count))
+  expect book.attempts.size == 2 and book.chosen == count and book.position == count
+}
