@@ -7,6 +7,7 @@ import ./desk
 import ./keys { Action, commands }
 import ./model/examples { Example }
 import ./views/bench { Bench }
+import ./views/checker { Checker }
 import ./views/editor { Editor }
 import ./views/help { Help }
 import ./views/journal { Journal }
@@ -14,6 +15,7 @@ import ./views/picture { Picture }
 import ./views/routes { Routes }
 
 var is_editing = false
+var is_checking = false
 var shows_help = false
 var listener = shortcuts.Listener()
 
@@ -35,6 +37,9 @@ view Page() {
       <button class="small pill own" on.click={run(:enter_system)}>
         <Icon name={icons.brackets}/>"Enter a system"
       </button>
+      <button class="small pill own" on.click={open_checker()}>
+        <Icon name={icons.list_checks}/>"Check my working"
+      </button>
       <span class="muted">"or try"</span>
       <Examples/>
     </div>
@@ -47,6 +52,7 @@ view Page() {
     <tooltips.Tooltips/>
     <toasts.ToastList/>
     if @is_editing { <Editor on.close={@is_editing = false}/> }
+    if @is_checking { <Checker on.close={@is_checking = false}/> }
     if @shows_help { <Help on.close={@shows_help = false}/> }
   </main>
 }
@@ -87,6 +93,11 @@ fn run(chosen: Action) {
     :enter_system => @is_editing = true
     :help => @shows_help = true
   }
+}
+
+fn open_checker() {
+  desk.pause()
+  @is_checking = true
 }
 
 action copy_link() {

@@ -9,6 +9,8 @@ import ./model/draft { Draft, Kind }
 import ./model/examples { Example }
 import ./model/link
 import ./model/notebook { Notebook }
+import ./model/review { Review }
+import ./model/transcript
 
 const time_per_step = 1800ms
 
@@ -22,6 +24,9 @@ pub var just_made: Move? = none
 // The values that are being tried for a family's free variables, by column.
 pub var free_values = Map<Int, Int>()
 
+// What's been typed in "Check my working", which is kept until another system is opened.
+pub var typed_working: Text? = none
+
 pub live system = @book.system()
 pub live outcome = @book.outcome()
 pub live solution = solution_with(@outcome, @free_values)
@@ -30,6 +35,17 @@ pub live matrix = @book.matrix()
 pub live origins = trace.origins(@route, @book.position)
 
 pub fn open(start: Matrix) { put_away_for(Notebook(start)) }
+
+// If the text can't be read, this fails and changes nothing.
+pub fn check(working: Str) {
+  review = Review(transcript.parse(working))
+  if review.route.start() != @system { open(review.route.start()) }
+  interrupt()
+  @book.follow(review.route)
+  remember()
+}
+
+pub fn keep_working(text: Str) { @typed_working = text }
 
 pub fn set_free_value(column: Size, value: Int) { @free_values[column] = value }
 
@@ -130,6 +146,7 @@ fn first_example() -> Notebook { Notebook(Example.three_planes.system()) }
 
 fn show(next: Notebook) {
   interrupt()
+  if next.system() != @system { @typed_working = none }
   @book = next
   @free_values = Map()
 }

@@ -1,5 +1,6 @@
 // What the page tests share.
 import test_tabs { BrowserTab, css }
+import ./math/helpers as math { as_typed }
 import ./model/notation { unknown_names }
 
 // Spaces are left out, since where they fall between typeset pieces depends on the layout.
@@ -30,4 +31,11 @@ pub fn enter(tab: BrowserTab, system: Str) {
 fn set_size(tab: BrowserTab, noun: Str, size: Int) {
   for _ in size..3 { tab.click("Fewer {noun}") }
   for _ in 3..size { tab.click("More {noun}") }
+}
+
+// Checks some working, such as "1 2 3; 2 4 6 → 1 2 3; 0 0 0".
+pub fn check_working(tab: BrowserTab, working: Str) {
+  tab.click("Check my working")
+  tab.type("Your matrices", as_typed(working))
+  tab.click("Check it")
 }

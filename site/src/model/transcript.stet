@@ -44,6 +44,11 @@ pub fn parse(text: Str) -> List<Matrix> {
   matrices
 }
 
+pub fn first_problem(text: Str) -> BadLine? {
+  _ = parse(text) catch problem { return problem }
+  none
+}
+
 // The runs of lines that aren't blank.
 fn blocks_in(text: Str) -> List<List<TypedRow>> {
   var blocks = List<List<TypedRow>>(), is_after_blank = true

@@ -1,0 +1,108 @@
+import test_tabs { BrowserTab, css, open_tab, role }
+import ../helpers { check_working, equations, step, symbols }
+import ../math/helpers as math { as_typed }
+
+with test_tabs
+
+const system = "1 1 1 6; 2 3 1 11; 3 1 2 11"
+const working = "{system} → 1 1 1 6; 0 1 -1 -1; 0 -2 -1 -7 → 1 1 1 6; 0 1 -1 -1; 0 0 -3 -9"
+
+fn routes(tab: BrowserTab) -> Int { tab.count(css(".routes li")) }
+
+fn text_in_box(tab: BrowserTab) -> Text {
+  tab.click("Check my working")
+  text = tab.value("Your matrices")
+  tab.click("Close")
+  text
+}
+
+fn swap_rows(tab: BrowserTab) {
+  for label in ["Make my own move", "Swap", "Make this move"] { tab.click(label) }
+}
+
+test "the right matrices become one route of the student's, which survives a reload" {
+  tab = open_tab("/")
+  check_working(tab, working)
+  if each(false, true) {
+    check_working(tab, working)
+    tab.reload()
+  }
+
+  expect step(tab) == "Step 3 of 7" and routes(tab) == 2
+  expect symbols(tab, ".journal .formula") == ["R₂←R₂−2R₁", "R₃←R₃−3R₁", "R₃←R₃+2R₂"]
+  expect tab.count(css(".journal .yours")) == 3
+}
+
+test "a checked route can be rewound, taken over and erased" {
+  tab = open_tab("/")
+  check_working(tab, working)
+  tab.click("Back")
+  swap_rows(tab)
+  expect routes(tab) == 3
+  tab.click("Erase route 1")
+  expect routes(tab) == 2 and equations(tab) == ["y−z=−1", "x+y+z=6", "−2y−z=−7"]
+}
+
+test "working on another system replaces the notebook, and Undo or Back brings it back" {
+  tab = open_tab("/")
+  swap_rows(tab)
+  before = tab.address()
+  check_working(tab, working)
+  expect equations(tab)[0] == "x+y+z=6"
+  if each(true, false) { tab.click("Undo") } else { tab.back() }
+  expect tab.address() == before
+}
+
+test "working on the open system keeps its routes, even if it's a lone matrix" {
+  tab = open_tab("/")
+  check_working(tab, system)
+  expect step(tab).starts_with("Step 0 of") and routes(tab) == 1
+  swap_rows(tab)
+  check_working(tab, system)
+  expect step(tab).starts_with("Step 0 of") and routes(tab) == 2
+  check_working(tab, working)
+  expect step(tab) == "Step 3 of 7" and routes(tab) == 3 and not tab.is_visible("Undo")
+}
+
+test "text that's refused stays to be mended, and changes nothing" {
+  (text, message) = each(
+    ("1 2 3; 4 5 6 → 1 2 3; 0 -3", "Line 5: This row has 2 entries, and needs 3."),
+    ("", "Line 1: The box is empty. Start with your system, a row to a line."),
+  )
+  tab = open_tab("/")
+  swap_rows(tab)
+  before = tab.address()
+  check_working(tab, text)
+  expect tab.texts(role(:alert)) == [message] and tab.is_focused("Your matrices")
+  tab.press("escape")
+  expect text_in_box(tab) == as_typed(text) and tab.address() == before
+}
+
+test "the box first holds the open system, and keeps its text until another is opened" {
+  tab = open_tab("/")
+  expect text_in_box(tab) == "2 1 -1 1\n1 -1 2 5\n-1 2 1 6"
+  check_working(tab, working)
+  tab.click("Erase route 1")
+  expect text_in_box(tab) == as_typed(working)
+  tab.click("Two lines")
+  expect text_in_box(tab) == "2 3 7\n4 -1 2"
+  tab.back()
+  expect text_in_box(tab) == as_typed(system)
+}
+
+test "opening the box stops the playing, and typing in it is no shortcut" {
+  tab = open_tab("/")
+  for label in ["Play", "Check my working"] { tab.click(label) }
+  for key in ["f", "escape"] { tab.press(key) }
+  expect step(tab) == "Step 1 of 9" and tab.is_visible("Play")
+}
+
+test "Tab leaves the box for its buttons, and spares text that's selected" {
+  (key, button) = each(("tab", "Close"), ("shift+tab", "Check it"))
+  tab = open_tab("/")
+  tab.click("Check my working")
+  tab.type("Your matrices", " 1 2")
+  tab.press("shift+left")
+  tab.press(key)
+  expect tab.is_focused(button) and tab.value("Your matrices") == " 1 2"
+}
