@@ -13,6 +13,7 @@ import ./views/help { Help }
 import ./views/journal { Journal }
 import ./views/picture { Picture }
 import ./views/routes { Routes }
+import ./views/verdict { Verdict }
 
 var is_editing = false
 var is_checking = false
@@ -43,6 +44,9 @@ view Page() {
       <span class="muted">"or try"</span>
       <Examples/>
     </div>
+    if desk.checked is some(latest) {
+      <Verdict review={latest.review} moves_left={latest.moves_left}/>
+    }
     <div class="spread">
       <Bench/>
       if desk.system.unknowns() is 2..=3 { <Picture key={desk.system}/> }

@@ -14,6 +14,9 @@ import ./model/transcript
 
 const time_per_step = 1800ms
 
+// `moves_left` is how many the method makes after the last right matrix.
+pub data Checked { review: Review, moves_left: Int }
+
 pub var book = link.decode(router.fragment()) else first_example()
 pub var is_playing = false
 pub var draft: Draft? = none
@@ -26,6 +29,9 @@ pub var free_values = Map<Int, Int>()
 
 // What's been typed in "Check my working", which is kept until another system is opened.
 pub var typed_working: Text? = none
+
+// The verdict that's showing, which is always on the open system.
+pub var checked: Checked? = none
 
 pub live system = @book.system()
 pub live outcome = @book.outcome()
@@ -42,10 +48,13 @@ pub fn check(working: Str) {
   if review.route.start() != @system { open(review.route.start()) }
   interrupt()
   @book.follow(review.route)
+  @checked = Checked { review, moves_left: @book.length() - @book.position }
   remember()
 }
 
 pub fn keep_working(text: Str) { @typed_working = text }
+
+pub fn put_verdict_away() { @checked = none }
 
 pub fn set_free_value(column: Size, value: Int) { @free_values[column] = value }
 
@@ -148,6 +157,7 @@ fn show(next: Notebook) {
   interrupt()
   if next.system() != @system { @typed_working = none }
   @book = next
+  @checked = none
   @free_values = Map()
 }
 

@@ -19,6 +19,7 @@ pub view Checker(on.close) {
     }
 
     close()
+    Window.focus("verdict")
   }
 
   fn close() {

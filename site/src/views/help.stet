@@ -23,6 +23,10 @@ pub view Help(on.close) {
           "there. You can’t spoil it, since every route ends at the same reduced matrix. But you "
           "may find a shorter one."
         </p>
+        <p>
+          "If you’ve worked a system on paper, “Check my working” finds the first matrix that legal "
+          "moves couldn’t have made."
+        </p>
       </div>
       <shortcuts.Sheet commands={commands}/>
     </div>
