@@ -1,6 +1,7 @@
 import tasks
 import ../math/fraction { Fraction }
 import ../math/helpers { Sample, Small, long_system, matrix_of, text_of }
+import ./review { Review }
 
 type Index = Int where 0 <= it < max_side
 type Position = Int where 0 <= it <= 40
@@ -110,4 +111,15 @@ test "a factor at the limit on digits is refused, or else its link opens" {
   var book = Notebook(matrix_of("1 1"))
   book.play(:scale(0, factor))
   expect decode(encode(book)) == book
+}
+
+// Six equations in five unknowns can lead to six unrelated ones, which takes the longest factors.
+test "the longest moves that the page fills in fit in a link" {
+  independent = List
+    .filled_by(20, seed => long_system(6, 5, seed))
+    .filter(system => Notebook(system).route().end().rows[5][5].is_one())
+  review = Review(independent[..3])
+  var book = Notebook(independent[0])
+  book.follow(review.route)
+  expect review.filled_in == [2, 3] and decode(encode(book)) == book
 }

@@ -106,3 +106,16 @@ test "Tab leaves the box for its buttons, and spares text that's selected" {
   tab.press(key)
   expect tab.is_focused(button) and tab.value("Your matrices") == " 1 2"
 }
+
+test "thirty matrices make a long route, whose last steps can be read and returned to" {
+  set_time_limit(120s)
+  tab = open_tab("/")
+  check_working(tab, "2 3 7; 3 -1 5 → 5 2 12; 4 7 15 → ".repeat(15))
+
+  // It takes three moves to get to the second matrix, and four to get back.
+  expect step(tab) == "Step 101 of 105"
+  tab.focus("Return to step 98")
+  expect symbols(tab, ".journal li:nth-child(99) .equation") == ["2x+3y=7", "3x−y=5"]
+  tab.press("enter")
+  expect step(tab) == "Step 98 of 105"
+}

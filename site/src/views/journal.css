@@ -16,6 +16,11 @@ li {
   border-bottom: 1px solid var(--border);
   break-inside: avoid;
 }
+
+/* Checked working can run to a thousand steps, which are too many to lay out at once. */
+@media screen {
+  li:nth-child(n + 80) { content-visibility: auto; contain-intrinsic-height: auto 15rem; }
+}
 .current { background-color: var(--grid); }
 .count {
   position: absolute;
