@@ -1,10 +1,11 @@
 // Finds legal moves that lead from one matrix to another.
+import ./echelon { reduced_form_is_unique }
 import ./fraction { Fraction }
-import ./matrix { Matrix, added, are_same_size, scaled }
+import ./matrix { Matrix, added, are_equivalent, are_same_size, scaled }
 import ./method { reduce }
 import ./move { Move }
 import ./route { Route, leads_to }
-import ./trace { recipes }
+import ./trace { is_product, product_follows_move, recipes, reduced_recipes_change_nothing }
 
 // Moves are filled in where the two matrices don't show which ones the student made.
 pub data Bridge { route: Route, is_filled_in: Bool }
@@ -93,6 +94,7 @@ fn by_reducing(from: Matrix, to: Matrix) -> Route? {
 
   var route = reduce(from)
   other = reduce(to)
+  proof if are_equivalent(from, to) { reduced_form_is_unique(route.end(), other.end()) }
   if route.end() != other.end() { return none }
   route.append(other.reversed())
   route
@@ -105,6 +107,22 @@ fn shortened(long: Route) -> Route {
 
   unmixing = reduce(recipes(long, long.steps.size))
   var back = Route(long.end())
-  for step in unmixing.steps { back.push(step.move, :student) }
+  for i, step in unmixing.steps {
+    invariant back.start() == long.end()
+      and is_product(unmixing.matrices[i], long.start(), back.end())
+
+    spec before = back.end()
+    back.push(step.move, :student)
+    proof product_follows_move(
+      step.move,
+      unmixing.matrices[i],
+      unmixing.matrices[i + 1],
+      long.start(),
+      before,
+      back.end(),
+    )
+  }
+
+  proof reduced_recipes_change_nothing(unmixing, long.start(), back.end())
   back.reversed()
 }

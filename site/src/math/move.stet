@@ -1,5 +1,6 @@
 // The three row operations, and which of them are legal. Rows are counted from 0.
 import ./fraction { Fraction }
+import ./rational { whole }
 
 pub type Move =
   | swap(first: Size, second: Size)
@@ -33,10 +34,25 @@ pub fn Move.refusal(self, height: Size) -> Refusal? {
 
 // The move that undoes this one.
 pub fn Move.inverse(self) -> Move {
+  proved require if self is :scale(_, factor) { not factor.is_zero() }
+  claim result.undoes(self)
+
   match self {
     :swap(_, _) => self
     :scale(row, factor) => :scale(row, factor.reciprocal())
     :add(source, target, factor) => :add(source, target, factor.negated())
+  }
+}
+
+pub spec fn Move.undoes(self, move: Move) -> Bool {
+  match move {
+    :swap(_, _) => self == move
+    :scale(row, factor) =>
+      self is :scale(same, back) and same == row and back.value().times(factor.value()) == whole(1)
+    :add(source, target, factor) => self is :add(from, onto, back)
+      and from == source
+      and onto == target
+      and back.value() == factor.value().times(whole(-1))
   }
 }
 

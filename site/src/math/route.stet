@@ -1,6 +1,6 @@
 // A route is a run of legal moves, with the matrix before and after each of them.
 import ./echelon { is_reduced }
-import ./matrix { Matrix, are_equivalent, is_move }
+import ./matrix { Matrix, are_equivalent, inverse_leads_back, is_move }
 import ./move { Move }
 
 // The entry that's being used to clear its column.
@@ -60,6 +60,7 @@ pub fn Route.reversed(self) -> Route {
   var back = Route(@end())
   for i in reverse 0..@steps.size {
     step = Step { move: @steps[i].move.inverse(), author: :student }
+    proof inverse_leads_back(@matrices[i], @steps[i].move, @matrices[i + 1], step.move)
     back.append(Route { matrices: [@matrices[i + 1], @matrices[i]], steps: [step] })
   }
 

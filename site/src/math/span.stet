@@ -1,9 +1,14 @@
 // Which rows are sums of multiples of another matrix's rows.
-import ./echelon { is_reduced, lead }
+import ./echelon { is_lone_one, is_reduced, lead }
 import ./fraction { Fraction, values_of }
-import ./matrix { Matrix, added, scaled }
+import ./laws
+import ./matrix { Matrix, added, are_same_size, is_move, multiple_cancels, multiple_of, scaled }
 import ./method { reduce }
-import ./rational { Rational, whole }
+import ./move { Move }
+import ./rational { Rational, are_reciprocals, ratio, whole }
+import ./route { Route }
+
+part proofs/span
 
 pub spec fn is_combination(row: [Rational], matrix: Matrix) -> Bool {
   any weights: List<Rational> { is_made_by(row, matrix, weights) }
@@ -35,6 +40,12 @@ pub fn stray_rows(before: Matrix, after: Matrix) -> List<Size> {
   route = reduce(before)
   var strays = List<Size>()
   for row, entries in after.rows {
+    invariant every stray in strays { stray < row }
+    invariant every above in 0..row {
+      strays.has(above) == not is_combination(values_of(after.rows[above]), before)
+    }
+
+    proof route_keeps_combinations(route, route.steps.size, values_of(entries))
     if not is_spanned_by(entries, route.end()) { strays.push(row) }
   }
 
@@ -48,6 +59,21 @@ fn is_spanned_by(row: [Fraction], reduced: Matrix) -> Bool {
 
   weights = List.filled_by(reduced.height(), i => row.get(lead(reduced, i)) else Fraction(0))
   var sum = List.filled(row.size, Fraction(0))
-  for i, weight in weights { sum = added(sum, scaled(reduced.rows[i], weight)) }
+  for i, weight in weights {
+    invariant sum.size == row.size
+    invariant every column in 0..row.size {
+      sum[column].value() == weighted_sum(reduced, values_of(weights), column, i)
+    }
+
+    sum = added(sum, scaled(reduced.rows[i], weight))
+  }
+
+  proof pivots_decide_weights(values_of(row), reduced, values_of(weights))
+  prove every column in 0..row.size {
+    (sum[column] == row[column]) == (sum[column].value() == row[column].value())
+  } by {
+    sum[column].equals_by_value(row[column])
+  }
+
   sum == row
 }

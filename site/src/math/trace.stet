@@ -1,7 +1,8 @@
 // Traces a row back to the original rows that it was made from.
+import ./echelon { is_reduced }
 import ./fraction { Fraction }
 import ./laws
-import ./matrix { Matrix, is_move, totals_follow_move }
+import ./matrix { Matrix, are_equivalent, is_move, totals_follow_move }
 import ./move { Move }
 import ./rational { Rational, whole }
 import ./route { Route }
@@ -13,12 +14,15 @@ part proofs/trace
 pub fn recipes(route: Route, count: Size) -> Matrix {
   require count <= route.steps.size
   claim is_product(result, route.start(), route.matrices[count])
+  claim is_invertible(result)
 
   var weights = identity(route.start().height())
+  spec unit = weights
   proof identity_changes_nothing(weights, route.start())
   for i in 0..count {
     // The weights make the matrix that the route has reached so far.
     invariant is_product(weights, route.start(), route.matrices[i])
+    invariant are_equivalent(unit, weights)
 
     move = route.steps[i].move
     next = weights.after(move)

@@ -146,7 +146,7 @@ proof fn totals_agree(a: Matrix, b: Matrix, row: Int, values: [Rational], count:
   if count > 0 { totals_agree(a, b, row, values, count - 1) }
 }
 
-proof fn equal_entries_make_equal_matrices(a: Matrix, b: Matrix) {
+pub proof fn equal_entries_make_equal_matrices(a: Matrix, b: Matrix) {
   require agree_before(a, b, a.width)
   claim a == b
 

@@ -1,4 +1,4 @@
-// Why a legal move keeps a matrix's solutions.
+// Why a legal move keeps a matrix's solutions, and can be undone.
 part of matrix
 
 // A move does to the rows' totals just what it does to their entries.
@@ -41,7 +41,7 @@ pub proof fn totals_follow_move(
   }
 }
 
-spec fn multiple_of(move: Move) -> Rational {
+pub spec fn multiple_of(move: Move) -> Rational {
   match move {
     :swap(_, _) => whole(1)
     :scale(_, factor) | :add(_, _, factor) => factor.value()
@@ -96,6 +96,45 @@ proof fn move_keeps_null_space(before: Matrix, move: Move, after: Matrix, values
   // This is where a factor of zero would break the proof.
   laws.zero_product(multiple_of(move), before.total(move.source(), values, width))
   laws.zero_and_one(before.total(move.target(), values, width))
+}
+
+pub proof fn inverse_leads_back(before: Matrix, move: Move, after: Matrix, inverse: Move) {
+  require is_move(before, move, after), inverse.undoes(move)
+  claim is_move(after, inverse, before)
+
+  (factor, back) = (multiple_of(move), multiple_of(inverse))
+  (source, target) = (move.source(), move.target())
+  laws.zero_product(back, factor)
+  laws.zero_product(factor, whole(-1))
+  if move is :scale(_, _) {
+    prove every column in 0..before.width {
+      before.at(target, column) == back.times(after.at(target, column))
+    } by {
+      laws.times_is_associative(back, factor, before.at(target, column))
+      laws.zero_and_one(before.at(target, column))
+    }
+  }
+
+  if move is :add(_, _, _) {
+    prove every column in 0..before.width {
+      before.at(target, column)
+        == after.at(target, column).plus(back.times(after.at(source, column)))
+    } by {
+      multiple_cancels(before.at(target, column), factor, before.at(source, column))
+    }
+  }
+}
+
+// (b + k a) + (−k) a = b
+pub proof fn multiple_cancels(b: Rational, k: Rational, a: Rational) {
+  claim b.plus(k.times(a)).plus(k.times(whole(-1)).times(a)) == b
+
+  negated = k.times(whole(-1))
+  terms_add(b, k, whole(0), negated, a)
+  laws.zero_difference(k, k)
+  laws.zero_and_one(negated.times(a))
+  laws.zero_and_one(a)
+  laws.zero_and_one(b)
 }
 
 // Giving the last column the value -1 moves each right-hand side over to the left.

@@ -9,6 +9,37 @@ spec fn is_identity(square: Matrix) -> Bool {
   }
 }
 
+pub spec fn is_invertible(square: Matrix) -> Bool {
+  any unit: Matrix { is_identity(unit) and are_equivalent(unit, square) }
+}
+
+// They reduce to the identity matrix.
+pub proof fn reduced_recipes_change_nothing(weights: Route, start: Matrix, product: Matrix) {
+  require is_invertible(weights.start()),
+    is_reduced(weights.end()),
+    is_product(weights.end(), start, product)
+  claim product == start
+
+  prove every unit: Matrix {
+    if is_identity(unit) and are_equivalent(unit, weights.start()) { is_identity(weights.end()) }
+  } by {
+    identity_is_reduced(unit)
+    echelon.reduced_form_is_unique(unit, weights.end())
+  }
+
+  identity_changes_nothing(weights.end(), start)
+  echelon.equal_entries_make_equal_matrices(product, start)
+}
+
+proof fn identity_is_reduced(unit: Matrix) {
+  require is_identity(unit)
+  claim is_reduced(unit)
+
+  prove every row in 0..unit.width { echelon.lead(unit, row) == row } by {
+    prove unit.at(row, row) == whole(1)
+  }
+}
+
 proof fn identity_changes_nothing(unit: Matrix, start: Matrix) {
   require is_identity(unit), unit.width == start.height()
   claim is_product(unit, start, start)
@@ -32,7 +63,7 @@ proof fn identity_picks_one(unit: Matrix, row: Int, values: [Rational], count: I
   laws.zero_and_one(unit.total(row, values, count - 1))
 }
 
-proof fn product_follows_move(
+pub proof fn product_follows_move(
   move: Move,
   weights: Matrix,
   next: Matrix,
