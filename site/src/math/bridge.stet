@@ -108,6 +108,7 @@ fn shortened(long: Route) -> Route {
   unmixing = reduce(recipes(long, long.steps.size))
   var back = Route(long.end())
   for i, step in unmixing.steps {
+    // The recipes, as far as they've been reduced, make the matrix that the way back has reached.
     invariant back.start() == long.end()
       and is_product(unmixing.matrices[i], long.start(), back.end())
 

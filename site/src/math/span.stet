@@ -41,9 +41,6 @@ pub fn stray_rows(before: Matrix, after: Matrix) -> List<Size> {
   var strays = List<Size>()
   for row, entries in after.rows {
     invariant every stray in strays { stray < row }
-    invariant every above in 0..row {
-      strays.has(above) == not is_combination(values_of(after.rows[above]), before)
-    }
 
     proof route_keeps_combinations(route, route.steps.size, values_of(entries))
     if not is_spanned_by(entries, route.end()) { strays.push(row) }

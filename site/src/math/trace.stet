@@ -17,12 +17,10 @@ pub fn recipes(route: Route, count: Size) -> Matrix {
   claim is_invertible(result)
 
   var weights = identity(route.start().height())
-  spec unit = weights
   proof identity_changes_nothing(weights, route.start())
   for i in 0..count {
     // The weights make the matrix that the route has reached so far.
     invariant is_product(weights, route.start(), route.matrices[i])
-    invariant are_equivalent(unit, weights)
 
     move = route.steps[i].move
     next = weights.after(move)

@@ -47,6 +47,7 @@ proof fn is_made_earlier(
     sums_follow_move(before, move, after, weights, earlier, column)
   }
 
+  // These are the weights that the claim asks for.
   prove is_made_by(row, before, earlier)
 }
 
@@ -70,8 +71,6 @@ proof fn is_made_later(
   } else {
     multiple_cancels(of_source, back, of_target)
     laws.double_negation(factor)
-    laws.commutative(of_target, back)
-    laws.commutative(of_target, factor)
   }
 
   prove every column in 0..before.width {
@@ -181,7 +180,6 @@ proof fn multiple_changes_hands(u: Rational, a: Rational, v: Rational, b: Ration
     laws.distributive(a, u, v.times(k))
   }
 
-  laws.commutative(v.times(b), extra)
   laws.plus_is_associative(u.times(a), extra, v.times(b))
 }
 
@@ -240,9 +238,7 @@ proof fn two_terms_differ(
 proof fn regroups(a: Rational, b: Rational, c: Rational) {
   claim a.plus(b).plus(c) == a.plus(b.plus(c)) and a.plus(b).plus(c) == a.plus(c).plus(b)
 
-  laws.plus_is_associative(a, b, c)
   laws.plus_is_associative(a, c, b)
-  laws.commutative(b, c)
 }
 
 // Each row of the matrix that has a pivot is weighted by what `row` has in that pivot's column.
@@ -285,7 +281,6 @@ proof fn other_weights_agree(
         lone_one_picks_its_weight(reduced, others, i, lead(reduced, i), height)
       }
 
-      laws.zero_and_one(weights[i])
       laws.zero_and_one(others[i])
     }
 

@@ -27,17 +27,12 @@ pub proof fn reduced_recipes_change_nothing(weights: Route, start: Matrix, produ
     echelon.reduced_form_is_unique(unit, weights.end())
   }
 
-  identity_changes_nothing(weights.end(), start)
   echelon.equal_entries_make_equal_matrices(product, start)
 }
 
 proof fn identity_is_reduced(unit: Matrix) {
   require is_identity(unit)
   claim is_reduced(unit)
-
-  prove every row in 0..unit.width { echelon.lead(unit, row) == row } by {
-    prove unit.at(row, row) == whole(1)
-  }
 }
 
 proof fn identity_changes_nothing(unit: Matrix, start: Matrix) {
