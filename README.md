@@ -53,6 +53,10 @@ It's written in Stet, whose pages are experimental, and has only been tried in C
   another factor.
 - Wide rows shrink to fit the paper, which is tested for entries of two digits. With long fractions,
   they can be too small to read, or be cut off.
+- The tab waits while working is checked. Thirty matrices of a textbook problem in six unknowns take
+  about 2 seconds. Filling in moves between the largest matrices of 12-digit fractions takes from 1
+  to 10 seconds for each. The worst case that's been tried took 3½ minutes, and its 1 MB link took 2
+  minutes to open.
 
 ## The rules, and what's proved
 
@@ -78,6 +82,10 @@ A solution here is one in rational numbers. The proofs build on the claims of St
 | Going to a step changes no route's moves. Erasing removes just that route, and keeps your place unless you were on it. Replaying a link's route adds one that has each of its moves, or nothing if it's refused, and leaves the others alone. | model/notebook.stet |
 | No route is listed twice, unless the notebook came from a link that has it twice. | model/notebook.stet |
 | Merging two notebooks on one system, as Undo does, keeps every written step of both. | model/notebook.stet |
+| A matrix of your working is called right just when legal moves lead to it from the one before. The slip is the first that isn't, and comes with the one before it. | math/bridge.stet, model/review.stet |
+| A row of the slip is marked just when it isn't a sum of multiples of the previous matrix's rows. | math/span.stet, model/review.stet |
+| Your checked route passes through each right matrix, exactly and in order, by moves that are recorded as yours. The notebook opens at the last of them, and the route ends at the same reduced matrix as every other. | model/review.stet, model/notebook.stet |
+| Adding a checked route to a notebook keeps every route and written step that was there. With no moves, it adds no route. | model/notebook.stet |
 
 ### Where the proofs stop
 
@@ -88,21 +96,25 @@ A solution here is one in rational numbers. The proofs build on the claims of St
 - They hold for numbers and matrices of any size, except that only six rows and six unknowns have
   names. So formulas, traces and workings are covered up to the page's own limit.
 - That a route exists before it's visited or erased, and that the one to erase isn't the method's,
-  is checked on every call.
+  is checked on every call. So is that a checked route starts from its notebook's system.
 
 ## What's only tested
 
 The generated systems have up to six equations in six unknowns. Some have small whole entries, and
 others have fractions and decimals of up to 12 digits, with rows that depend on each other.
 
-- Reading typed numbers, and making a system of them.
+- Reading typed numbers, making a system or a run of matrices of them, and naming a faulty line.
+- Which moves a checked route uses, and when they're said to be filled in.
+- That an equation was lost when a slip has no marked row, which is compared with a model that counts
+  independent rows. The verdict's count of moves left, and what it says that the solution gives.
 - Writing numbers, equations and explanations. Formulas and traces are read back from their text, on
   the page too, and checked against the original system.
 - Which pivot the method picks, which factors it suggests to you, and the reason for a refusal.
 - Whether your move starts a new route or carries on with the one that you're on.
 - That a saved link is accepted, and gives back the same notebook. Its moves go through the proved
   rules.
-- That Undo is offered whenever a button puts your work away, and that it's given the right notebook.
+- That Undo is offered whenever a button or a check puts your work away, and that it's given the
+  right notebook.
 - That the method's steps are marked as its own, and how much work it takes to open a link.
 - The map of routes, and the picture, which uses floats but never feeds back into a matrix.
 - All that the page draws and does, including dragging, playing, the keys, and passing the right
@@ -113,8 +125,9 @@ others have fractions and decimals of up to 12 digits, with rows that depend on 
 - The last column is reduced too, so an impossible system always ends with 0 = 1. Otherwise two
   routes could end differently. The trace shows the first contradiction on your route, and if that
   isn't 0 = 1, the result says why they differ.
-- Every example fits a phone that's 390 pixels wide, with no sideways scrolling. When an answer wraps,
-  a minus sign stays with its number.
+- Every example fits a phone that's 390 pixels wide, with no sideways scrolling. There, a matrix with
+  four unknowns or more has its equations under it.
+- When an answer wraps, a minus sign stays with its number.
 - The method takes a 1 as its pivot if there's one to be had, and otherwise the first entry that
   isn't 0.
 - Adding zero times a row is refused too. So is adding a row to itself, which could wipe it out.
@@ -126,19 +139,30 @@ others have fractions and decimals of up to 12 digits, with rows that depend on 
   replaced. It keeps what you've done since, or on another system offers to bring that back. The
   browser's Back goes further.
 - Escape closes the editor, and keeps what you've typed for the next time. Cancel discards it.
+- In "Check my working", Close and Escape both keep the text. A matrix with too few rows is refused
+  at its first line, one with too many at the first extra row, and an empty box at line 1.
+- One checked matrix can have some rows multiplied, and others given multiples of different unchanged
+  rows. Each still gets one move.
+- A lone matrix that's the open system keeps your routes, and goes to step 0. Working that you've
+  mended or added to is a new route, beside the one from the earlier check.
+- The verdict stays while you step or take over. It goes when you put it away, erase a route, open a
+  system, or use Undo or the browser's Back.
 - A factor that you've typed is kept when you choose other rows, but not another kind of move.
 - The arrow keys step through the route, unless you've tabbed to something that uses them: a field,
   a slider, the planes, or anything that's wide enough to scroll.
 
 ## Stet's parts
 
-The page uses the look, icons, dialog, toasts, tooltips, shortcuts and extra/gestures. It leaves out:
+The page uses the look, icons, dialog, toasts, tooltips, shortcuts, extra/gestures, and
+extra/code_view's field, whose line numbers the messages refer to. It leaves out:
 
 - extra/sortable, which drops a row *between* others, where this page drops one *onto* another.
 - extra/data_table and its grid, which are for records with fixed fields. A matrix changes width,
   is typeset in brackets, and mustn't be sorted or filtered.
 - widgets/tabs for the three kinds of move, which are one field of a form. They use the look's
   segmented buttons.
+- extra/diff_view for a slip and the matrix before it. It marks whatever changed, where a right row
+  can change and the page mustn't guess at an entry.
 
 ## The code
 
