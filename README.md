@@ -10,6 +10,7 @@ step, and Gauss-Jordan elimination finishes from wherever you leave off.
   on the equations. With two or three unknowns, the rows are also drawn as lines or planes.
 - **Take over.** Rewind, and drag one row onto another to add or swap, or click a row to multiply
   it. "Make my own move" does the same without a pointer, and `?` lists the keys.
+- **Combine two rows** in one move, such as R₂ ← 2R₂ − 3R₁, to keep to whole numbers.
 - **Compare routes.** A map shows where each of yours branched off, and how many moves it takes.
 - **Read the result:** one solution, a family whose free variables you can slide, or a contradiction
   added up from the original rows.
@@ -25,6 +26,18 @@ It's written in Stet, whose pages are experimental, and has only been tried in C
     stet test --thorough --scripts    # runs the tests, some of them in Chromium
     stet release                      # writes the site to site/dist
 
+## Combine
+
+- **The move** is beside Add, Multiply and Swap. The row to change becomes its own factor times
+  itself, plus the other factor times the row to use, and no other row changes. Its own factor always
+  comes first. It's one step, which can be rewound, traced and sent in a link. The method never
+  makes it.
+- **Neither factor can be zero,** and the rows must differ. A first factor of zero would multiply a
+  row by zero, and a second would leave just a Multiply.
+- **A suggestion** such as "Clear x" has the smallest whole factors that clear that unknown, with the
+  first one positive. The factors start as the first suggestion, or as 1 and 1 if there's none.
+- **If you've changed either factor,** both are kept when you choose other rows.
+
 ## Check my working
 
 - **What you give.** Up to 30 matrices, a row to a line, with blank lines between them. Spaces and
@@ -37,9 +50,9 @@ It's written in Stet, whose pages are experimental, and has only been tried in C
   the rows before is marked, with what the solution gives there if the system has just one. If no
   row is marked, an equation was lost.
 - **Your route** passes through each right matrix in order, and the method finishes from the last.
-  It uses one move where that's enough. Where each changed row was just multiplied, or just given a
-  multiple of an unchanged row, it uses one for each, top row first. Otherwise the page fills in
-  legal moves, and says so.
+  It uses one move where that's enough. Where each changed row was just multiplied, given a multiple
+  of an unchanged row, or combined with one, it uses one for each, top row first. That's a Combine
+  only if no Multiply or Add makes the row. Otherwise the page fills in legal moves, and says so.
 - **None of your work is lost.** On the open system the route joins the notebook, unless it's there
   already. Another system replaces the notebook, with Undo, as it does from the editor.
 
