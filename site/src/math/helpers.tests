@@ -31,7 +31,11 @@ pub type Small = Int where -2 <= it <= 3
 pub type Index = Int where 0 <= it < max_side
 
 // Stands for a move on a matrix of any height.
-pub type Mix = swap(Index, Index) | scale(Index, Small) | add(Index, Index, Small)
+pub type Mix =
+  | swap(Index, Index)
+  | scale(Index, Small)
+  | add(Index, Index, Small)
+  | combine(Index, Index, Small, Small)
 
 // Makes those of the moves that are legal.
 pub fn mixed(start: Matrix, mixes: [Mix]) -> Matrix {
@@ -42,6 +46,8 @@ pub fn mixed(start: Matrix, mixes: [Mix]) -> Matrix {
       :swap(first, second) => :swap(first % height, second % height)
       :scale(row, factor) => :scale(row % height, Fraction(factor))
       :add(source, target, factor) => :add(source % height, target % height, Fraction(factor))
+      :combine(source, target, own_factor, factor) =>
+        :combine(source % height, target % height, Fraction(own_factor), Fraction(factor))
     }
 
     if move.refusal(matrix.height()) is none { matrix = matrix.after(move) }

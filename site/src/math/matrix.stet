@@ -27,6 +27,8 @@ pub fn Matrix.after(self, move: Move) -> Matrix {
     :scale(row, factor) => rows[row] = scaled(@rows[row], factor)
     :add(source, target, factor) =>
       rows[target] = added(@rows[target], scaled(@rows[source], factor))
+    :combine(source, target, own_factor, factor) =>
+      rows[target] = added(scaled(@rows[target], own_factor), scaled(@rows[source], factor))
   }
 
   next = Matrix { width: @width, rows }
@@ -69,6 +71,9 @@ pub spec fn is_move(before: Matrix, move: Move, after: Matrix) -> Bool {
           :scale(target, factor) if row == target => factor.value().times(before.at(row, column))
           :add(source, target, factor) if row == target =>
             before.at(row, column).plus(factor.value().times(before.at(source, column)))
+          :combine(source, target, own_factor, factor) if row == target => own_factor.value()
+            .times(before.at(row, column))
+            .plus(factor.value().times(before.at(source, column)))
           else => before.at(row, column)
         }
       }

@@ -1,13 +1,15 @@
-// The three row operations, and which of them are legal. Rows are counted from 0.
+// The four row operations, and which of them are legal. Rows are counted from 0.
 import ./fraction { Fraction }
 import ./rational { whole }
 
+// A Combine multiplies its target by `own_factor`, and adds `factor` times its source.
 pub type Move =
   | swap(first: Size, second: Size)
   | scale(row: Size, factor: Fraction)
   | add(source: Size, target: Size, factor: Fraction)
+  | combine(source: Size, target: Size, own_factor: Fraction, factor: Fraction)
 
-pub type Refusal = no_such_row | same_row | zero_factor
+pub type Refusal = no_such_row | same_row | zero_own_factor | zero_factor
 
 pub spec fn Move.is_legal(self, height: Int) -> Bool {
   match self {
@@ -15,6 +17,11 @@ pub spec fn Move.is_legal(self, height: Int) -> Bool {
     :scale(row, factor) => row < height and not factor.is_zero()
     :add(source, target, factor) =>
       source < height and target < height and source != target and not factor.is_zero()
+    :combine(source, target, own_factor, factor) => source < height
+      and target < height
+      and source != target
+      and not own_factor.is_zero()
+      and not factor.is_zero()
   }
 }
 
@@ -27,20 +34,26 @@ pub fn Move.refusal(self, height: Size) -> Refusal? {
   // Adding -1 times a row to itself would be a back door to multiplying it by zero.
   if self is not :scale(_, _) and @source() == @target() { return :same_row }
   match self {
-    :scale(_, factor) | :add(_, _, factor) if factor.is_zero() => :zero_factor
+    :combine(_, _, own_factor, _) if own_factor.is_zero() => :zero_own_factor
+    :scale(_, factor) | :add(_, _, factor) | :combine(_, _, _, factor) if factor.is_zero() =>
+      :zero_factor
     else => none
   }
 }
 
 // The move that undoes this one.
 pub fn Move.inverse(self) -> Move {
-  proved require if self is :scale(_, factor) { not factor.is_zero() }
+  proved require if self is :scale(_, factor) | :combine(_, _, factor, _) { not factor.is_zero() }
   claim result.undoes(self)
 
   match self {
     :swap(_, _) => self
     :scale(row, factor) => :scale(row, factor.reciprocal())
     :add(source, target, factor) => :add(source, target, factor.negated())
+    :combine(source, target, own_factor, factor) => {
+      back = own_factor.reciprocal()
+      :combine(source, target, back, back.times(factor).negated())
+    }
   }
 }
 
@@ -53,20 +66,25 @@ pub spec fn Move.undoes(self, move: Move) -> Bool {
       and from == source
       and onto == target
       and back.value() == factor.value().times(whole(-1))
+    :combine(source, target, own_factor, factor) => self is :combine(from, onto, own_back, back)
+      and from == source
+      and onto == target
+      and own_back.value().times(own_factor.value()) == whole(1)
+      and back.value() == own_back.value().times(factor.value()).times(whole(-1))
   }
 }
 
 // The row that the move reads from.
 pub fn Move.source(self) -> Size {
   match self {
-    :swap(row, _) | :scale(row, _) | :add(row, _, _) => row
+    :swap(row, _) | :scale(row, _) | :add(row, _, _) | :combine(row, _, _, _) => row
   }
 }
 
 // The row that the move writes to. A swap writes to its source as well.
 pub fn Move.target(self) -> Size {
   match self {
-    :swap(_, row) | :scale(row, _) | :add(_, row, _) => row
+    :swap(_, row) | :scale(row, _) | :add(_, row, _) | :combine(_, row, _, _) => row
   }
 }
 

@@ -10,15 +10,21 @@ pub fn describe(move: Move) -> Text {
   match move {
     :swap(first, second) => "Swap rows {first + 1} and {second + 1}."
     :scale(row, factor) => "Multiply row {row + 1} by {number_text(factor)}."
-    :add(source, target, factor) => {
-      times = if factor.abs().is_one() { "" } else { "{factor.abs()} times " }
-      if factor.is_negative() {
-        "Subtract {times}row {source + 1} from row {target + 1}."
-      } else {
-        "Add {times}row {source + 1} to row {target + 1}."
-      }
+    :add(source, target, factor) => if factor.is_negative() {
+      "Subtract {amount_of(source, factor)} from row {target + 1}."
+    } else {
+      "Add {amount_of(source, factor)} to row {target + 1}."
+    }
+    :combine(source, target, own_factor, factor) => {
+      verb = if factor.is_negative() { "subtract" } else { "add" }
+      "Multiply row {target + 1} by {number_text(own_factor)}, and {verb} {amount_of(source, factor)}."
     }
   }
+}
+
+// Such as "3 times row 1". The verb before it gives the sign.
+fn amount_of(row: Size, factor: Fraction) -> Text {
+  if factor.abs().is_one() { "row {row + 1}" } else { "{factor.abs()} times row {row + 1}" }
 }
 
 // Why the method makes this move on the matrix `before`.
@@ -32,6 +38,7 @@ pub fn reason(before: Matrix, move: Move, pivot: Pivot) -> Text {
     :swap(_, _) => "There’s already a 1 in {column}, and that’s the easiest pivot to work with."
     :scale(_, _) => "The pivot in {column} is {number_text(entry)}, and this makes it 1."
     :add(_, _, _) => "The pivot clears the {number_text(entry)} from {column}."
+    :combine(_, _, _, _) => panic("the method never combines rows")
   }
 }
 
@@ -50,6 +57,11 @@ pub fn working(before: Matrix, move: Move) -> List<Line> {
     :scale(row, _) => [multiple(before, row, Fraction(1)), new_row(after, row)]
     :add(source, target, factor) => [
       multiple(before, target, Fraction(1)),
+      multiple(before, source, factor),
+      new_row(after, target),
+    ]
+    :combine(source, target, own_factor, factor) => [
+      multiple(before, target, own_factor),
       multiple(before, source, factor),
       new_row(after, target),
     ]
@@ -73,6 +85,13 @@ pub spec fn works_out(before: Matrix, move: Move, lines: [Line]) -> Bool {
       and now.row.size == before.width
       and every column, entry in now.row {
         entry.value() == before.at(target, column).plus(extra.row[column].value())
+      }
+    :combine(source, target, own_factor, factor) => lines is [own, extra, now]
+      and own.has_factor(own_factor.value(), before, target)
+      and extra.has_factor(factor.value(), before, source)
+      and now.row.size == before.width
+      and every column, entry in now.row {
+        entry.value() == own.row[column].value().plus(extra.row[column].value())
       }
   }
 }

@@ -38,3 +38,11 @@ fn worked_out(move: Move) -> List<Text> {
 expect worked_out(:swap(1, 0)) == ["new R₂: x + y = 3", "new R₁: 3x + y = 5"]
 expect worked_out(:scale(1, Fraction(-2))) == ["R₂: 3x + y = 5", "new R₂: −6x − 2y = −10"]
 expect worked_out(:scale(1, Fraction(0))).is_empty()
+
+expect worked_out(:combine(0, 1, Fraction(2), Fraction(-3)))
+  == ["2R₂: 6x + 2y = 10", "−3R₁: −3x − 3y = −9", "new R₂: 3x − y = 1"]
+
+expect describe(:combine(0, 1, Fraction(2), Fraction(-3)))
+  == "Multiply row 2 by 2, and subtract 3 times row 1."
+
+expect describe(:combine(2, 0, Fraction(-1), Fraction(1))) == "Multiply row 1 by −1, and add row 3."

@@ -64,6 +64,7 @@ pub spec fn Draft.describes(self, move: Move) -> Bool {
     :scale(row, factor) => @kind == :scale and row == @target and @has_factor(factor)
     :add(source, target, factor) =>
       @kind == :add and source == @source and target == @target and @has_factor(factor)
+    :combine(_, _, _, _) => false
   }
 }
 
@@ -92,9 +93,12 @@ fn Draft.move(self) -> Move {
   }
 }
 
+const would_erase = "A row can’t be multiplied by zero. That would erase its equation, and nothing could bring it back."
+
 table explain(refusal: Refusal, kind: Kind) -> Str {
-  :zero_factor | :scale => "A row can’t be multiplied by zero. That would erase its equation, and nothing could bring it back."
-  :zero_factor | _      => "Adding zero times a row would change nothing."
-  :same_row    | _      => "Choose two different rows."
-  :no_such_row | _      => "There’s no such row."
+  :zero_own_factor | _      => would_erase
+  :zero_factor     | :scale => would_erase
+  :zero_factor     | _      => "Adding zero times a row would change nothing."
+  :same_row        | _      => "Choose two different rows."
+  :no_such_row     | _      => "There’s no such row."
 }

@@ -24,6 +24,8 @@ fn encode_attempt(attempt: Attempt) -> Text {
       :swap(first, second) => "~{position}_swap_{first}_{second}"
       :scale(row, factor) => "~{position}_scale_{row}_{factor}"
       :add(source, target, factor) => "~{position}_add_{source}_{target}_{factor}"
+      :combine(source, target, own_factor, factor) =>
+        "~{position}_combine_{source}_{target}_{own_factor}_{factor}"
     })
   }
 
@@ -67,6 +69,12 @@ fn decode_turn(text: Str) -> Turn {
     ["scale", row, factor] => :scale(decode_count(row), numerals.parse(factor))
     ["add", source, target, factor] =>
       :add(decode_count(source), decode_count(target), numerals.parse(factor))
+    ["combine", source, target, own_factor, factor] => :combine(
+      decode_count(source),
+      decode_count(target),
+      numerals.parse(own_factor),
+      numerals.parse(factor),
+    )
     else => fail Garbled {}
   }
 

@@ -13,6 +13,7 @@ type Deed =
   | scale(Index, Small)
   | add(Index, Index, Small)
   | add_long(Index, Index)
+  | combine(Index, Index, Small, Small)
   | erase
 
 test "any notebook reads back from its link" (sample: Sample, deeds: [Deed; 8]) {
@@ -32,6 +33,13 @@ test "any notebook reads back from its link" (sample: Sample, deeds: [Deed; 8]) 
         factor = book.matrix().rows[target % height][sample.unknowns]
         try_move(edit book, :add(source % height, target % height, factor))
       }
+      :combine(source, target, thirds, factor) => {
+        own_factor = third.times(Fraction(thirds))
+        try_move(
+          edit book,
+          :combine(source % height, target % height, own_factor, Fraction(factor)),
+        )
+      }
       :erase => if book.attempts.size > 1 { book.erase(1) }
     }
   }
@@ -46,6 +54,17 @@ fn try_move(edit book: Notebook, move: Move) {
 test "the example in the comment is a swap after one of the method's steps" {
   book = try decode("2_3_7~4_-1_2.1_2.1.2~1_swap_0_1")
   expect text_of(book.matrix()) == "4 -1 2; 1 3/2 7/2"
+  expect (book.chosen, book.position, book.length()) == (1, 2, 6)
+}
+
+test "a Combine has its own factor first" {
+  book = try decode("2_3_7~3_-1_5.1_1.0.1~0_combine_0_1_2_-3")
+  expect text_of(book.matrix()) == "2 3 7; 0 -11 -11"
+}
+
+test "a link can't bring in a Combine that would be refused" {
+  rest = each("0_1_0_1", "0_1_2_0", "1_1_1_-1", "0_2_2_-3", "0_1_2", "0_1_2_-")
+  expect decode("2_3_7~3_-1_5.1_1.0.1~0_combine_{rest}") is none
 }
 
 test "a link that's damaged or breaks a rule is refused" {

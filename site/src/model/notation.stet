@@ -163,6 +163,11 @@ pub fn formula_of(move: Move) -> Formula {
       arrow: "←",
       sum: terms([Fraction(1), factor], [target, source]),
     }
+    :combine(_, _, own_factor, factor) => Formula {
+      row: target,
+      arrow: "←",
+      sum: terms([own_factor, factor], [target, source]),
+    }
   }
 }
 

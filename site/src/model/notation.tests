@@ -26,3 +26,5 @@ expect sum_text(terms([parse("1"), parse("-1")], ["", "z"])) == "1 − z"
 expect move_text(:swap(0, 2)) == "R₁ ↔ R₃"
 expect move_text(:scale(1, parse("-1/2"))) == "R₂ ← −(1/2)R₂"
 expect move_text(:add(0, 1, parse("-3"))) == "R₂ ← R₂ − 3R₁"
+expect move_text(:combine(0, 1, parse("2"), parse("-3"))) == "R₂ ← 2R₂ − 3R₁"
+expect move_text(:combine(2, 0, parse("-1"), parse("1/4"))) == "R₁ ← −R₁ + (1/4)R₃"

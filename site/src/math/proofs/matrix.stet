@@ -44,7 +44,7 @@ pub proof fn totals_follow_move(
 pub spec fn multiple_of(move: Move) -> Rational {
   match move {
     :swap(_, _) => whole(1)
-    :scale(_, factor) | :add(_, _, factor) => factor.value()
+    :scale(_, factor) | :add(_, _, factor) | :combine(_, _, _, factor) => factor.value()
   }
 }
 
