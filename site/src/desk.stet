@@ -132,6 +132,10 @@ pub fn choose_rows(source: Size, target: Size) {
   @draft = @draft?.with_rows(@matrix, source, target)
 }
 
+pub fn set_own_factor(text: Str) {
+  if edit @draft is some(unfinished) { unfinished.own_factor = text }
+}
+
 pub fn set_factor(text: Str) {
   if edit @draft is some(unfinished) { unfinished.factor = text }
 }

@@ -58,6 +58,18 @@ pub fn Fraction.is_negative(self) -> Bool {
   @top.sign() < 0
 }
 
+pub fn Fraction.numerator(self) -> Fraction {
+  claim result.value() == whole(@value().top)
+
+  Fraction { top: @top, bottom: Integer.from_int(1) }
+}
+
+pub fn Fraction.denominator(self) -> Fraction {
+  claim result.value() == whole(@value().bottom)
+
+  Fraction { top: @bottom, bottom: Integer.from_int(1) }
+}
+
 // The length of the top or the bottom, whichever is longer.
 pub fn Fraction.digits(self) -> Int { max(@top.abs().decimal().size, @bottom.decimal().size) }
 

@@ -10,24 +10,26 @@ pub table Kind | label: Str {
   add          | "Add"
   scale        | "Multiply"
   swap         | "Swap"
+  combine      | "Combine"
 }
 
-// Multiplying uses only the target, and swapping has no use for the factor.
-pub data Draft { kind: Kind, source: Size, target: Size, factor: Text }
+// Multiplying uses only the target, and swapping has no use for the factor. Only combining gives
+// the target a factor of its own as well.
+pub data Draft { kind: Kind, source: Size, target: Size, own_factor: Text = "1", factor: Text }
 
 pub type Verdict = legal(Move) | refused(reason: Text)
 
-// A factor that would get something done.
-pub data Suggestion { key label: Text, factor: Fraction }
+// Factors that would get something done.
+pub data Suggestion { key label: Text, own_factor: Fraction = Fraction(1), factor: Fraction }
 
-// The factor starts as the first suggestion.
+// The factors start as the first suggestion.
 pub fn Draft.new(matrix: Matrix, kind: Kind, source: Size, target: Size) -> Draft {
   plain = Draft { kind, source, target, factor: if kind == :scale { "2" } else { "1" } }
   best = plain.suggestions(matrix).first() else return plain
-  Draft { ..plain, factor: "{best.factor}" }
+  Draft { ..plain, own_factor: "{best.own_factor}", factor: "{best.factor}" }
 }
 
-// A factor that the student chose is kept, and one that was only suggested is suggested afresh.
+// If the student changed either factor, both are kept. Otherwise they're suggested afresh.
 pub fn Draft.with_rows(self, matrix: Matrix, source: Size, target: Size) -> Draft {
   is_untouched = self == Draft(matrix, @kind, @source, @target)
   if is_untouched { Draft(matrix, @kind, source, target) } else { Draft { ..self, source, target } }
@@ -43,6 +45,7 @@ pub fn Draft.suggestions(self, matrix: Matrix) -> List<Suggestion> {
       else => []
     }
     :swap => []
+    :combine => ways_to_clear(matrix.rows[@source], matrix.rows[@target]).map(in_whole_numbers)
   }
 }
 
@@ -57,19 +60,29 @@ fn ways_to_clear(source: [Fraction], target: [Fraction]) -> List<Suggestion> {
   ways
 }
 
+// Where R₂ − (3/2)R₁ clears an unknown, so does 2R₂ − 3R₁. A fraction is in its lowest terms, so no
+// smaller whole factors would do.
+fn in_whole_numbers(way: Suggestion) -> Suggestion {
+  Suggestion { ..way, own_factor: way.factor.denominator(), factor: way.factor.numerator() }
+}
+
 // Whether this is the move that the student has set up.
 pub spec fn Draft.describes(self, move: Move) -> Bool {
   match move {
     :swap(first, second) => @kind == :swap and first == @source and second == @target
-    :scale(row, factor) => @kind == :scale and row == @target and @has_factor(factor)
+    :scale(row, factor) => @kind == :scale and row == @target and reads_as(@factor, factor)
     :add(source, target, factor) =>
-      @kind == :add and source == @source and target == @target and @has_factor(factor)
-    :combine(_, _, _, _) => false
+      @kind == :add and source == @source and target == @target and reads_as(@factor, factor)
+    :combine(source, target, own_factor, factor) => @kind == :combine
+      and source == @source
+      and target == @target
+      and reads_as(@own_factor, own_factor)
+      and reads_as(@factor, factor)
   }
 }
 
-pub spec fn Draft.has_factor(self, factor: Fraction) -> Bool {
-  numerals.parse(@factor) returns typed and typed == factor
+pub spec fn reads_as(text: Str, factor: Fraction) -> Bool {
+  numerals.parse(text) returns typed and typed == factor
 }
 
 pub fn Draft.verdict(self, matrix: Matrix) -> Verdict {
@@ -90,15 +103,17 @@ fn Draft.move(self) -> Move {
     :add => :add(@source, @target, numerals.parse(@factor))
     :scale => :scale(@target, numerals.parse(@factor))
     :swap => :swap(@source, @target)
+    :combine => :combine(@source, @target, numerals.parse(@own_factor), numerals.parse(@factor))
   }
 }
 
 const would_erase = "A row can’t be multiplied by zero. That would erase its equation, and nothing could bring it back."
 
 table explain(refusal: Refusal, kind: Kind) -> Str {
-  :zero_own_factor | _      => would_erase
-  :zero_factor     | :scale => would_erase
-  :zero_factor     | _      => "Adding zero times a row would change nothing."
-  :same_row        | _      => "Choose two different rows."
-  :no_such_row     | _      => "There’s no such row."
+  :zero_own_factor | _        => would_erase
+  :zero_factor     | :scale   => would_erase
+  :zero_factor     | :combine => "Zero times a row adds nothing. To use just one row, choose Multiply."
+  :zero_factor     | _        => "Adding zero times a row would change nothing."
+  :same_row        | _        => "Choose two different rows."
+  :no_such_row     | _        => "There’s no such row."
 }

@@ -1,4 +1,4 @@
-import ../math/helpers { Sample, finished, matrix_of }
+import ../math/helpers { Sample, finished, matrix_of, text_of }
 import ./notation { move_text }
 
 fn offered(kind: Kind, system: Str) -> List<Text> {
@@ -49,6 +49,62 @@ test "every factor that's suggested is allowed, and does what its label says" (
       expect row[try unknown_names(sample.unknowns).find_where(other => other == name)].is_zero()
     } else {
       expect row.first_where(entry => not entry.is_zero()) == Fraction(1)
+    }
+  }
+}
+
+// Each suggestion for changing row 2 by using row 1, with the matrix that it makes.
+fn combinations(system: Str) -> List<Text> {
+  rows = matrix_of(system)
+  Draft(rows, :combine, 0, 1).suggestions(rows).map(way => {
+    after = after_taking(way, rows, 0, 1)
+    "{way.label}: {way.own_factor} and {way.factor} make {text_of(after)}"
+  })
+}
+
+fn after_taking(way: Suggestion, before: Matrix, source: Size, target: Size) -> Matrix {
+  (own_factor, factor) = ("{way.own_factor}", "{way.factor}")
+  plan = Draft { kind: :combine, source, target, own_factor, factor }
+  :legal(move) = plan.verdict(before) else panic("it's refused")
+  before.after(move)
+}
+
+expect combinations("2 3 7; 3 -1 5")
+  == ["Clear x: 2 and -3 make 2 3 7; 0 -11 -11", "Clear y: 3 and 1 make 2 3 7; 11 0 22"]
+
+expect combinations("4 1 9; 6 -1 11")[0] == "Clear x: 2 and -3 make 4 1 9; 0 -5 -5"
+expect combinations("-4 1 9; 6 -1 11")[0] == "Clear x: 2 and 3 make -4 1 9; 0 1 49"
+expect combinations("1/2 1 2; 1/3 1 1")[0] == "Clear x: 3 and -2 make 1/2 1 2; 0 1 -1"
+
+test "with nothing to clear, a Combine's factors start as 1 and 1" {
+  rows = matrix_of("2 0 4; 0 3 6")
+  plan = Draft(rows, :combine, 0, 1)
+  expect plan.suggestions(rows).is_empty() and plan.own_factor == "1" and plan.factor == "1"
+}
+
+test "every Combine that's suggested clears its unknown, with whole factors that share none" (
+  sample: Sample,
+  picks: [u8; 3],
+) {
+  stages = finished(sample.matrix()).matrices
+  (source, target) = (Int(picks[1]) % sample.height, Int(picks[2]) % sample.height)
+  if source == target { return }
+  for before in [stages[0], stages[Int(picks[0]) % stages.size]] {
+    ways = Draft(before, :combine, source, target).suggestions(before)
+    (used, changed) = (before.rows[source], before.rows[target])
+    for column, name in unknown_names(sample.unknowns) {
+      found = ways.first_where(way => way.label == "Clear {name}")
+      expect (found is none) == (used[column].is_zero() or changed[column].is_zero())
+      way = found else continue
+      expect way.own_factor.is_whole()
+        and way.factor.is_whole()
+        and not way.own_factor.is_negative()
+      expect way.own_factor.top.magnitude.gcd(way.factor.top.magnitude).decimal() == "1"
+      row = after_taking(way, before, source, target).rows[target]
+      expect row[column].is_zero()
+      if (used + changed).all(entry => entry.is_whole()) {
+        expect row.all(entry => entry.is_whole())
+      }
     }
   }
 }

@@ -46,22 +46,29 @@ view Kinds(draft: Draft) {
 }
 
 view Sentence(draft: Draft) {
-  {draft.kind.label}
   match draft.kind {
     :add => {
-      <Factor draft={draft}/> "times" <Source draft={draft}/> "to" <Target draft={draft}/>
+      "Add" <Factor draft={draft}/> "times" <Source draft={draft}/> "to" <Target draft={draft}/>
     }
-    :scale => { <Target draft={draft}/> "by" <Factor draft={draft}/> }
-    :swap => { <Source draft={draft}/> "with" <Target draft={draft}/> }
+    :scale => {
+      "Multiply" <Target draft={draft}/> "by" <Factor draft={draft}/>
+    }
+    :swap => {
+      "Swap" <Source draft={draft}/> "with" <Target draft={draft}/>
+    }
+    :combine => <Combination draft={draft}/>
   }
   <span class="suggestions">
     for suggestion in draft.suggestions(desk.matrix) {
-      factor = "{suggestion.factor}"
+      (own_factor, factor) = ("{suggestion.own_factor}", "{suggestion.factor}")
       <button
         type="button"
         class="small pill"
-        aria-pressed={draft.factor == factor}
-        on.click={desk.set_factor(factor)}
+        aria-pressed={draft.own_factor == own_factor and draft.factor == factor}
+        on.click={
+          desk.set_own_factor(own_factor)
+          desk.set_factor(factor)
+        }
       >
         {suggestion.label}
       </button>
@@ -69,16 +76,39 @@ view Sentence(draft: Draft) {
   </span>
 }
 
+view Combination(draft: Draft) {
+  <span class="clause">
+    "Replace" <Target draft={draft}/> "with"
+    <FactorField
+      draft={draft}
+      label="Factor for the row to change"
+      text={draft.own_factor}
+      on.retype={desk.set_own_factor(value)}
+    />
+    "times itself,"
+  </span>
+  <span class="clause">
+    "plus" <Factor draft={draft} label="Factor for the row to use"/> "times" <Source draft={draft}/>
+  </span>
+}
+
+view Factor(draft: Draft, label: Str = "Factor") {
+  <FactorField draft={draft} label={label} text={draft.factor} on.retype={desk.set_factor(value)}/>
+}
+
 // A suggested factor can be very long, and there has to be room to change it.
-view Factor(draft: Draft) {
-  live longest = draft.suggestions(desk.matrix).map(way => "{way.factor}".size).max() else 0
+view FactorField(draft: Draft, label: Str, text: Str, on.retype: Text) {
+  live longest = draft.suggestions(desk.matrix)
+      .map(way => max("{way.own_factor}".size, "{way.factor}".size))
+      .max()
+    else 0
 
   <input
-    aria-label="Factor"
+    aria-label={label}
     autocomplete="off"
-    maxlength={max(@longest + room_to_type, draft.factor.size)}
-    value={draft.factor}
-    on.input={desk.set_factor(value)}
+    maxlength={max(@longest + room_to_type, text.size)}
+    value={text}
+    on.input={on.retype(value)}
   />
 }
 

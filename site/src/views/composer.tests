@@ -107,3 +107,97 @@ test "a long factor that was suggested can be changed, and then used" {
   for key in ["home", "-", "enter"] { tab.press_in("Factor", key) }
   expect equations(tab)[1].starts_with("−1975308642022/555555555557x=")
 }
+
+const factor_fields = ["Factor for the row to change", "Factor for the row to use"]
+
+// Sets out to change row 2 by using row 1, on a system that's written as it is in a link.
+fn combining(system: Str = "2_3_7~3_-1_5") -> BrowserTab {
+  tab = open_tab("/#{system}.0_0.0")
+  for label in ["Make my own move", "Combine"] { tab.click(label) }
+  tab
+}
+
+fn factors(tab: BrowserTab) -> List<Text> { factor_fields.map(field => tab.value(field)) }
+
+test "a Combine starts as its first suggestion, and its working has both multiples" {
+  tab = combining()
+  expect factors(tab) == ["2", "-3"]
+    and symbols(tab, ".suggestions [aria-pressed=true]") == ["Clearx"]
+  expect symbols(tab, ".composer .label") == ["2R₂", "−3R₁", "newR₂"]
+  expect symbols(tab, ".composer .equation") == ["6x−2y=10", "−6x−9y=−21", "−11y=−11"]
+  tab.click("Clear y")
+  expect factors(tab) == ["3", "1"] and symbols(tab, ".composer .result .equation") == ["11x=22"]
+  tab.type(factor_fields[0], "4")
+  expect tab.count(css(".suggestions [aria-pressed=true]")) == 0
+}
+
+test "a Combine is one step, which can be reloaded, rewound and finished from" {
+  tab = combining()
+  tab.click("Make this move")
+  if each(false, true) { tab.reload() }
+  expect step(tab) == "Step 1 of 4" and equations(tab) == ["2x+3y=7", "−11y=−11"]
+  expect symbols(tab, ".journal .formula") == ["R₂←2R₂−3R₁"]
+  expect tab.has_text(css(".journal .current"), "Multiply row 2 by 2, and subtract 3 times row 1.")
+  tab.click("Back")
+  expect equations(tab) == ["2x+3y=7", "3x−y=5"]
+  expect symbols(tab, ".next .label") == ["2R₂", "−3R₁", "newR₂"]
+  tab.click("Finish from here")
+  expect symbols(tab, ".answer") == ["(x,y)=(2,1)"]
+}
+
+test "a Combine's form and working fit a phone" {
+  tab = combining()
+  tab.resize(390, 800)
+  expect not tab.overflows_horizontally(css("html, .composer, .prose, .segmented, .scroller"))
+}
+
+test "a Combine's factors can be fractions or decimals" {
+  tab = combining()
+  tab.type(factor_fields[0], "-1/2")
+  tab.type(factor_fields[1], "0.25")
+  tab.press("enter")
+  expect symbols(tab, ".rows .entry") == ["2", "3", "7", "−1", "5/4", "−3/4"]
+}
+
+test "a Combine is refused if either factor is zero or isn't a number, or its rows are the same" {
+  (field, text, reason) = each(
+    (factor_fields[0], "abc", "Write a number like 3, -2/5 or 0.75."),
+    (factor_fields[1], "abc", "Write a number like 3, -2/5 or 0.75."),
+    (factor_fields[0], "0", "A row can’t be multiplied by zero."),
+    (factor_fields[1], "0", "Zero times a row adds nothing."),
+    ("Row to use", "row 2", "Choose two different rows."),
+  )
+  tab = combining()
+  tab.type(field, text)
+  expect tab.has_text(role(:alert), reason) and tab.is_disabled("Make this move")
+  tab.press_in(factor_fields[0], "enter")
+  expect step(tab) == "Step 0 of 4"
+}
+
+fn change_row_1_using_row_2(tab: BrowserTab) {
+  tab.type("Row to change", "row 1")
+  tab.type("Row to use", "row 2")
+}
+
+test "a Combine's factors follow the rows if they're left alone" {
+  tab = combining()
+  change_row_1_using_row_2(tab)
+  expect factors(tab) == ["3", "-2"]
+}
+
+test "both of a Combine's factors are kept if either was changed" {
+  tab = combining()
+  if each(true, false) { tab.type(each(factor_fields), "5") } else { tab.click("Clear y") }
+  chosen = factors(tab)
+  change_row_1_using_row_2(tab)
+  expect factors(tab) == chosen
+}
+
+test "a contradiction is traced through a Combine" {
+  tab = combining("2_4_5~3_6_7")
+  tab.click("Make this move")
+  expect equations(tab) == ["2x+4y=5", "0=−1"]
+  tab.click("Finish from here")
+  expect tab.has_text(css(".outcome"), "No solution") and symbols(tab, ".answer") == ["0=−1"]
+  expect symbols(tab, ".outcome .label") == ["−3R₁", "2R₂", "total"]
+}
