@@ -5,7 +5,7 @@ import ./math/matrix { Matrix }
 import ./math/move { Move }
 import ./math/trace
 import ./model/answer { solution_with }
-import ./model/draft { Draft, Kind }
+import ./model/draft { Draft, Kind, Suggestion }
 import ./model/examples { Example }
 import ./model/link
 import ./model/notebook { Notebook }
@@ -133,12 +133,14 @@ pub fn choose_rows(source: Size, target: Size) {
 }
 
 pub fn set_own_factor(text: Str) {
-  if edit @draft is some(unfinished) { unfinished.own_factor = text }
+  @draft = @draft.map(begun => Draft { ..begun, own_factor: text, is_typed: true })
 }
 
 pub fn set_factor(text: Str) {
-  if edit @draft is some(unfinished) { unfinished.factor = text }
+  @draft = @draft.map(begun => Draft { ..begun, factor: text, is_typed: true })
 }
+
+pub fn take_suggestion(way: Suggestion) { @draft = @draft?.with_suggestion(way) }
 
 pub fn play_draft() {
   some(:legal(move)) = @draft?.verdict(@matrix) else return

@@ -14,8 +14,16 @@ pub table Kind | label: Str {
 }
 
 // Multiplying uses only the target, and swapping has no use for the factor. Only combining gives
-// the target a factor of its own as well.
-pub data Draft { kind: Kind, source: Size, target: Size, own_factor: Text = "1", factor: Text }
+// the target a factor of its own as well. `is_typed` tells the student's factors from a suggestion
+// that they happen to match.
+pub data Draft {
+  kind: Kind,
+  source: Size,
+  target: Size,
+  own_factor: Text = "1",
+  factor: Text,
+  is_typed: Bool = false,
+}
 
 pub type Verdict = legal(Move) | refused(reason: Text)
 
@@ -26,7 +34,11 @@ pub data Suggestion { key label: Text, own_factor: Fraction = Fraction(1), facto
 pub fn Draft.new(matrix: Matrix, kind: Kind, source: Size, target: Size) -> Draft {
   plain = Draft { kind, source, target, factor: if kind == :scale { "2" } else { "1" } }
   best = plain.suggestions(matrix).first() else return plain
-  Draft { ..plain, own_factor: "{best.own_factor}", factor: "{best.factor}" }
+  plain.with_suggestion(best)
+}
+
+pub fn Draft.with_suggestion(self, way: Suggestion) -> Draft {
+  Draft { ..self, own_factor: "{way.own_factor}", factor: "{way.factor}", is_typed: false }
 }
 
 // If the student changed either factor, both are kept. Otherwise they're suggested afresh.

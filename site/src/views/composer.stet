@@ -65,10 +65,7 @@ view Sentence(draft: Draft) {
         type="button"
         class="small pill"
         aria-pressed={draft.own_factor == own_factor and draft.factor == factor}
-        on.click={
-          desk.set_own_factor(own_factor)
-          desk.set_factor(factor)
-        }
+        on.click={desk.take_suggestion(suggestion)}
       >
         {suggestion.label}
       </button>

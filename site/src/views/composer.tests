@@ -193,6 +193,23 @@ test "both of a Combine's factors are kept if either was changed" {
   expect factors(tab) == chosen
 }
 
+// On the way, both rows are row 1, for which the suggestion is 1 and −1.
+test "typed factors are kept even where they happen to match a suggestion" {
+  tab = combining()
+  tab.type(factor_fields[0], "1")
+  tab.type(factor_fields[1], "-1")
+  change_row_1_using_row_2(tab)
+  expect factors(tab) == ["1", "-1"]
+}
+
+test "going back to the first suggestion lets the factors follow the rows again" {
+  tab = combining()
+  tab.type(factor_fields[0], "5")
+  tab.click("Clear x")
+  change_row_1_using_row_2(tab)
+  expect factors(tab) == ["3", "-2"]
+}
+
 test "a contradiction is traced through a Combine" {
   tab = combining("2_4_5~3_6_7")
   tab.click("Make this move")
