@@ -1,7 +1,7 @@
 // Finds legal moves that lead from one matrix to another.
 import ./echelon { reduced_form_is_unique }
 import ./fraction { Fraction }
-import ./matrix { Matrix, added, are_equivalent, are_same_size, scaled }
+import ./matrix { Matrix, Row, added, are_equivalent, are_same_size, scaled }
 import ./method { reduce }
 import ./move { Move }
 import ./route { Route, leads_to }
@@ -74,7 +74,36 @@ fn move_for_row(from: Matrix, to: Matrix, row: Size) -> Move? {
     }
   }
 
+  // An Add from any row is preferred, even to a Combine with a row above that one.
+  for source, entries in from.rows {
+    if entries == to.rows[source]
+        and factors_to_make(now, was, entries) is some((own_factor, factor)) {
+      return :combine(source, row, own_factor, factor)
+    }
+  }
+
   none
+}
+
+// The multiples of `own` and `other` that add up to `sum`. It finds none if one of those rows is a
+// multiple of the other, but then a Multiply or an Add makes whatever they could.
+fn factors_to_make(sum: [Fraction], own: [Fraction], other: [Fraction]) -> (Fraction, Fraction)? {
+  proved require sum.size == own.size and own.size == other.size
+  claim if result is some((own_factor, factor)) {
+    not own_factor.is_zero() and not factor.is_zero()
+  }
+
+  // With `other` cleared out of both, what's left of the sum is a multiple of what's left of `own`.
+  own_factor = try factor_between(try cleared_by(own, other), try cleared_by(sum, other))
+  (own_factor, try factor_between(other, added(sum, scaled(own, own_factor.negated()))))
+}
+
+// Takes away the multiple of `other` that leaves a zero where `other` leads, unless it's all zeros.
+fn cleared_by(row: [Fraction], other: [Fraction]) -> Row? {
+  proved require row.size == other.size
+
+  column = try other.find_where(entry => not entry.is_zero())
+  added(row, scaled(other, row[column].times(other[column].reciprocal()).negated()))
 }
 
 fn factor_between(row: [Fraction], multiple: [Fraction]) -> Fraction? {
@@ -100,7 +129,7 @@ fn by_reducing(from: Matrix, to: Matrix) -> Route? {
   route
 }
 
-// That way round takes dozens of moves for something as small as 2R₂ − 3R₁. But the moves that
+// That way round takes dozens of moves even where just two rows have changed. But the moves that
 // reduce a route's recipes also lead from its end to its start, and leave most other rows alone.
 fn shortened(long: Route) -> Route {
   claim result.start() == long.start() and result.end() == long.end() and result.is_by_student()

@@ -14,6 +14,25 @@ test "each changed row gets one move, top row first" {
   expect moves("2 3 7; 1 1 3; 3 0 6", "0 1 1; 1 1 3; 1 0 2") == "R₁ ← R₁ − 2R₂, R₃ ← (1/3)R₃"
 }
 
+test "a row that's combined with an unchanged one gets one move too" {
+  expect moves("2 3 7; 3 -1 5", "2 3 7; 0 -11 -11") == "R₂ ← 2R₂ − 3R₁"
+  expect moves("1 1 3; 1 -1 1", "1 1 3; 0 2 2") == "R₂ ← −R₂ + R₁"
+  expect moves("3 -1 5; 0 0 0; 2 3 7", "-1 5/4 -3/4; 0 0 0; 2 3 7") == "R₁ ← −(1/2)R₁ + (1/4)R₃"
+  expect moves("2 4 5; 3 6 7", "2 4 5; 0 0 -1") == "R₂ ← 2R₂ − 3R₁"
+  expect moves("2 4 6; 3 -1 5; 2 3 7; 4 1 9", "1 2 3; 0 -11 -11; 2 3 7; 0 -5 -5")
+    == "R₁ ← (1/2)R₁, R₂ ← 2R₂ − 3R₃, R₄ ← R₄ − 2R₃"
+}
+
+test "a Multiply or an Add is used wherever one makes the row" {
+  // These could also be 2R₃ + R₁, and −R₂ + 8R₁.
+  expect moves("1 0 1; 1 1 2; 0 1 1", "1 0 1; 1 1 2; 1 2 3") == "R₃ ← R₃ + R₂"
+  expect moves("1 2 3; 2 4 6", "1 2 3; 6 12 18") == "R₂ ← 3R₂"
+}
+
+test "a row that's combined with two others is still filled in" {
+  expect moves("1 0 0; 0 1 0; 0 0 1", "1 0 0; 0 1 0; 1 1 2").starts_with("filled in")
+}
+
 test "a row can vanish or appear, but not by a factor of zero" {
   expect moves("1 2 3; 2 4 6", "1 2 3; 0 0 0") == "R₂ ← R₂ − 2R₁"
   expect moves("1 2 3; 0 0 0", "1 2 3; 2 4 6") == "R₂ ← R₂ + 2R₁"
@@ -26,7 +45,8 @@ test "one swap is used even where two multiplications would do" {
 }
 
 test "moves that are filled in are the ones that a person would make" {
-  expect moves("2 3 7; 3 -1 5", "2 3 7; 0 -11 -11") == "filled in: R₂ ← 2R₂, R₂ ← R₂ − 3R₁"
+  expect moves("2 3 7; 3 -1 5", "4 6 14; 0 -11 -11")
+    == "filled in: R₂ ← 2R₂, R₂ ← R₂ − 3R₁, R₁ ← 2R₁"
   expect moves("1 0; 0 1; 1 3", "0 1; 1 3; 1 0") == "filled in: R₁ ↔ R₂, R₂ ↔ R₃"
 }
 
@@ -39,7 +59,12 @@ test "where one move is enough, one is used, on every small matrix" {
   from = matrix_of("{each(rows)}; {each(rows)}; {each(rows)}")
   for source in 0..3 {
     for target in 0..3 {
-      for mix in [Mix.swap(source, target), :scale(target, 2), :add(source, target, -2)] {
+      for mix in [
+        Mix.swap(source, target),
+        :scale(target, 2),
+        :add(source, target, -2),
+        :combine(source, target, 2, -1),
+      ] {
         to = mixed(from, [mix])
         found = try bridge_between(from, to)
         expect not found.is_filled_in and found.route.steps.size == if to == from { 0 } else { 1 }
@@ -48,7 +73,7 @@ test "where one move is enough, one is used, on every small matrix" {
   }
 }
 
-type Change = keep | multiply(Small) | add(Index, Small)
+type Change = keep | multiply(Small) | add(Index, Small) | combine(Index, Small, Small)
 
 test "rows that are changed at once get a move each" (sample: Sample, changes: [Change; 6]) {
   from = sample.matrix()
@@ -58,6 +83,8 @@ test "rows that are changed at once get a move each" (sample: Sample, changes: [
       :multiply(factor) => to = mixed(to, [:scale(row, factor)])
       :add(source, factor) if changes[source % from.height()] == :keep =>
         to = mixed(to, [:add(source, row, factor)])
+      :combine(source, own_factor, factor) if changes[source % from.height()] == :keep =>
+        to = mixed(to, [:combine(source, row, own_factor, factor)])
       else => {}
     }
   }
@@ -67,6 +94,18 @@ test "rows that are changed at once get a move each" (sample: Sample, changes: [
     List<Size>.filled_by(from.height(), row => row).filter(row => from.rows[row] != to.rows[row])
   expect not found.is_filled_in
   expect found.route.steps.size == 1 or found.route.steps.map(step => step.move.target()) == changed
+}
+
+test "no Combine stands in for a Multiply or an Add, or is filled in" (
+  sample: Sample,
+  mixes: [Mix; 3],
+) {
+  from = sample.matrix()
+  count = each(1, 3)
+  found = try bridge_between(from, mixed(from, mixes[..count]))
+  if found.is_filled_in or (count == 1 and mixes[0] is not :combine(_, _, _, _)) {
+    expect found.route.steps.all(step => step.move is not :combine(_, _, _, _))
+  }
 }
 
 test "any run of moves is bridged in a few for each row" (sample: Sample, mixes: [Mix; 8]) {

@@ -23,7 +23,7 @@ test "every row that can't be made is marked, and no row is when an equation is 
 
 test "a repeated matrix adds no move, and nor does a lone one" {
   review = review_of("2 3 7; 3 -1 5 → 2 3 7; 0 -11 -11 → 2 3 7; 0 -11 -11 → 1 0 2; 0 1 1")
-  expect review.stops == [0, 2, 2, 5] and review.filled_in == [2, 4] and review.slip is none
+  expect review.stops == [0, 1, 1, 4] and review.filled_in == [4] and review.slip is none
   expect review_of(system).stops == [0]
 }
 

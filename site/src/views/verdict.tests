@@ -58,11 +58,25 @@ test "the verdict names the matrices whose moves were filled in" {
   expect verdict(tab) == [
     "All 4 matrices are right",
     "Your last matrix is fully reduced.",
-    "The page filled in the moves that lead to matrices 2 and 4. They may not be the ones that you made.",
+    "The page filled in the moves that lead to matrix 4. They may not be the ones that you made.",
   ]
-  expect symbols(tab, ".journal li:nth-child(3) .equation") == ["2x+3y=7", "−11y=−11"]
+  expect symbols(tab, ".journal .formula")[0] == "R₂←2R₂−3R₁"
+  expect symbols(tab, ".journal li:nth-child(2) .equation") == ["2x+3y=7", "−11y=−11"]
   tab.reload()
-  expect step(tab) == "Step 5 of 5" and answer(tab) == "(x,y)=(2,1)"
+  expect step(tab) == "Step 4 of 4" and answer(tab) == "(x,y)=(2,1)"
+}
+
+test "several matrices can have their moves filled in" {
+  tab = after_checking("2 3 7; 3 -1 5 → 4 6 14; 0 -11 -11 → 2 3 7; 0 -11 -11 → 1 0 2; 0 1 1")
+  expect verdict(tab)[2].starts_with("The page filled in the moves that lead to matrices 2 and 4.")
+}
+
+test "rows that were combined get a move each, and nothing is filled in" {
+  tab = after_checking("2 1 -1 8; 3 1 2 1; 5 2 1 9 → 2 1 -1 8; 0 -1 7 -22; 0 -1 7 -22")
+  expect verdict(tab)
+    == ["Both matrices are right", "From your last matrix, the method needs 4 more moves."]
+  expect symbols(tab, ".journal .formula") == ["R₂←2R₂−3R₁", "R₃←2R₃−5R₁"]
+  expect step(tab) == "Step 2 of 6"
 }
 
 test "where no row is marked, an equation was lost" {
