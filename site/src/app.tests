@@ -68,6 +68,12 @@ test "the keyboard can step, take over and finish" {
   expect step(tab) == "Step 1 of 9"
 }
 
+test "the help tells of Combine" {
+  tab = open_tab("/")
+  tab.click("How it works")
+  expect tab.has_text(css(".help"), "in one move, such as R₂ ← 2R₂ − 3R₁, so you can")
+}
+
 test "the arrow keys are left to a field or a slider that has the focus" {
   tab = open_tab("/")
   tab.click("A free variable")

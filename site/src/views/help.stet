@@ -9,9 +9,14 @@ pub view Help(on.close) {
     <div class="columns">
       <div class="wide">
         <p>
-          "Each row of the matrix is an equation. There are three moves, and none of them changes "
-          "the solutions: swap two rows, multiply a row by anything but zero, or add a multiple of "
-          "one row to another."
+          "Each row of the matrix is an equation. There are four moves, and none of them changes "
+          "the solutions: swap two rows, multiply a row by anything but zero, add a multiple of "
+          "one row to another, or combine two rows."
+        </p>
+        <p>
+          "Combine multiplies a row and adds a multiple of another in one move, such as "
+          <span class="unbroken">"R₂ ← 2R₂ − 3R₁,"</span>
+          " so you can keep to whole numbers. Neither factor can be zero."
         </p>
         <p>
           "Gauss-Jordan elimination goes through the columns from left to right. In each it picks a "
