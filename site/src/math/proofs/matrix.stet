@@ -19,11 +19,15 @@ pub proof fn totals_follow_move(
       factor.value().times(before.total(row, values, count))
     :add(source, target, factor) if row == target => before.total(row, values, count)
       .plus(factor.value().times(before.total(source, values, count)))
+    :combine(source, target, own_factor, factor) if row == target => own_factor.value()
+      .times(before.total(row, values, count))
+      .plus(factor.value().times(before.total(source, values, count)))
     else => before.total(row, values, count)
   }
 
-  multiple = multiple_of(move)
+  (own, multiple) = (own_multiple_of(move), multiple_of(move))
   if count == 0 {
+    laws.zero_and_one(own)
     laws.zero_and_one(multiple)
     laws.zero_and_one(whole(0))
   } else {
@@ -31,9 +35,13 @@ pub proof fn totals_follow_move(
     totals_follow_move(before, move, after, row, values, last)
     (sum, entry) = (before.total(source, values, last), before.at(source, last))
     term_scales(multiple, sum, entry, values[last])
+    (own_sum, own_entry) = (before.total(row, values, last), before.at(row, last))
+    term_scales(own, own_sum, own_entry, values[last])
+    laws.zero_and_one(own_sum)
+    laws.zero_and_one(own_entry)
     terms_add(
-      before.total(row, values, last),
-      before.at(row, last),
+      own.times(own_sum),
+      own.times(own_entry),
       multiple.times(sum),
       multiple.times(entry),
       values[last],
@@ -46,6 +54,11 @@ pub spec fn multiple_of(move: Move) -> Rational {
     :swap(_, _) => whole(1)
     :scale(_, factor) | :add(_, _, factor) | :combine(_, _, _, factor) => factor.value()
   }
+}
+
+// What a row is multiplied by before another is added to it.
+pub spec fn own_multiple_of(move: Move) -> Rational {
+  if move is :combine(_, _, own_factor, _) { own_factor.value() } else { whole(1) }
 }
 
 // k (s + a x) = k s + (k a) x
@@ -95,7 +108,9 @@ proof fn move_keeps_null_space(before: Matrix, move: Move, after: Matrix, values
 
   // This is where a factor of zero would break the proof.
   laws.zero_product(multiple_of(move), before.total(move.source(), values, width))
+  laws.zero_product(own_multiple_of(move), before.total(move.target(), values, width))
   laws.zero_and_one(before.total(move.target(), values, width))
+  laws.zero_and_one(own_multiple_of(move).times(before.total(move.target(), values, width)))
 }
 
 pub proof fn inverse_leads_back(before: Matrix, move: Move, after: Matrix, inverse: Move) {
@@ -123,6 +138,36 @@ pub proof fn inverse_leads_back(before: Matrix, move: Move, after: Matrix, inver
       multiple_cancels(before.at(target, column), factor, before.at(source, column))
     }
   }
+
+  if move is :combine(_, _, _, _) {
+    (own, own_back) = (own_multiple_of(move), own_multiple_of(inverse))
+    laws.zero_product(own_back, own)
+    laws.zero_product(own_back, factor)
+    laws.zero_product(own_back.times(factor), whole(-1))
+    prove every column in 0..before.width {
+      before.at(target, column)
+        == own_back.times(after.at(target, column)).plus(back.times(after.at(source, column)))
+    } by {
+      combination_cancels(
+        own_back,
+        own,
+        before.at(target, column),
+        factor,
+        before.at(source, column),
+      )
+    }
+  }
+}
+
+// r (j b + k a) + (−r k) a = b, where r j = 1
+proof fn combination_cancels(r: Rational, j: Rational, b: Rational, k: Rational, a: Rational) {
+  require r.times(j) == whole(1)
+  claim r.times(j.times(b).plus(k.times(a))).plus(r.times(k).times(whole(-1)).times(a)) == b
+
+  term_scales(r, j.times(b), k, a)
+  laws.times_is_associative(r, j, b)
+  laws.zero_and_one(b)
+  multiple_cancels(b, r.times(k), a)
 }
 
 // (b + k a) + (−k) a = b

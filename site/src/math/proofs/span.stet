@@ -40,7 +40,7 @@ proof fn is_made_earlier(
   claim is_combination(row, before)
 
   height = before.height()
-  earlier = reweighted(move, multiple_of(move), weights, height)
+  earlier = reweighted(move, own_multiple_of(move), multiple_of(move), weights, height)
   prove every column in 0..before.width {
     weighted_sum(after, weights, column, height) == weighted_sum(before, earlier, column, height)
   } by {
@@ -62,12 +62,24 @@ proof fn is_made_later(
   claim is_combination(row, after)
 
   (height, factor) = (before.height(), multiple_of(move))
-  back = if move is :scale(_, _) { reciprocal(factor) } else { factor.times(whole(-1)) }
-  later = reweighted(move, back, weights, height)
+  own_back = reciprocal(own_multiple_of(move))
+  back = match move {
+    :scale(_, _) => reciprocal(factor)
+    :combine(_, _, _, _) => own_back.times(factor).times(whole(-1))
+    else => factor.times(whole(-1))
+  }
+
+  later = reweighted(move, own_back, back, weights, height)
   (of_source, of_target) = (weights[move.source()], weights[move.target()])
   if move is :scale(_, _) {
     laws.times_is_associative(of_target, back, factor)
     laws.zero_and_one(of_target)
+  } else if move is :combine(_, _, _, _) {
+    laws.times_is_associative(of_target, own_back, own_multiple_of(move))
+    laws.zero_and_one(of_target)
+    laws.times_is_associative(of_target, own_back, factor)
+    multiple_cancels(of_source, back, of_target)
+    laws.double_negation(own_back.times(factor))
   } else {
     multiple_cancels(of_source, back, of_target)
     laws.double_negation(factor)
@@ -91,31 +103,44 @@ spec fn reciprocal(a: Rational) -> Rational {
   inverse
 }
 
-// The weight that a row needs before a move with this factor, to make what `weights` make after it.
-spec fn earlier_weight(move: Move, factor: Rational, weights: [Rational], row: Int) -> Rational {
+// The weight that a row needs before a move with these factors, to make what `weights` make after
+// it.
+spec fn earlier_weight(
+  move: Move,
+  own: Rational,
+  factor: Rational,
+  weights: [Rational],
+  row: Int,
+) -> Rational {
   require move.is_legal(weights.size), 0 <= row < weights.size
 
   match move {
     :swap(first, second) if row == first => weights[second]
     :swap(first, second) if row == second => weights[first]
     :scale(target, _) if row == target => weights[row].times(factor)
-    :add(source, target, _) if row == source => weights[row].plus(weights[target].times(factor))
+    :combine(_, target, _, _) if row == target => weights[row].times(own)
+    :add(source, target, _) | :combine(source, target, _, _) if row == source =>
+      weights[row].plus(weights[target].times(factor))
     else => weights[row]
   }
 }
 
 spec fn reweighted(
   move: Move,
+  own: Rational,
   factor: Rational,
   weights: [Rational],
   count: Int,
 ) -> List<Rational> {
   require move.is_legal(weights.size), 0 <= count <= weights.size
   claim result.size == count
-  claim every row in 0..count { result[row] == earlier_weight(move, factor, weights, row) }
+  claim every row in 0..count {
+    result[row] == earlier_weight(move, own, factor, weights, row)
+  }
 
   if count == 0 { return [] }
-  reweighted(move, factor, weights, count - 1) + [earlier_weight(move, factor, weights, count - 1)]
+  reweighted(move, own, factor, weights, count - 1)
+    + [earlier_weight(move, own, factor, weights, count - 1)]
 }
 
 spec fn term(matrix: Matrix, weights: [Rational], row: Int, column: Int) -> Rational {
@@ -137,7 +162,7 @@ proof fn sums_follow_move(
   require is_move(before, move, after), 0 <= column < before.width
   require weights.size == height, earlier.size == height
   require every row in 0..height {
-    earlier[row] == earlier_weight(move, multiple_of(move), weights, row)
+    earlier[row] == earlier_weight(move, own_multiple_of(move), multiple_of(move), weights, row)
   }
 
   claim weighted_sum(after, weights, column, height)
@@ -153,6 +178,12 @@ proof fn sums_follow_move(
 
   if move is :add(_, _, factor) {
     multiple_changes_hands(weights[source], from, weights[target], onto, factor.value())
+  }
+
+  if move is :combine(_, _, own_factor, factor) {
+    own = own_factor.value()
+    laws.times_is_associative(weights[target], own, onto)
+    multiple_changes_hands(weights[source], from, weights[target], own.times(onto), factor.value())
   }
 
   laws.commutative(term(after, weights, source, column), term(after, weights, target, column))
