@@ -1,6 +1,6 @@
 // The laws of arithmetic that the proofs about rows rely on. Each is shown by writing both sides as
 // the same ratio of integers.
-import ./rational { Rational, lowest_terms_are_unique, whole }
+import ./rational { Rational, lowest_terms_are_unique, reciprocal, whole }
 
 proof fn ratios_add(
   a: Rational,
@@ -88,4 +88,28 @@ pub proof fn double_negation(a: Rational) {
 
   times_is_associative(a, whole(-1), whole(-1))
   zero_and_one(a)
+}
+
+pub proof fn times_cancels(a: Rational, b: Rational, c: Rational) {
+  require c != whole(0)
+  claim (a.times(c) == b.times(c)) == (a == b)
+
+  commutative(c, reciprocal(c))
+  times_is_associative(a, c, reciprocal(c))
+  times_is_associative(b, c, reciprocal(c))
+  zero_and_one(a)
+  zero_and_one(b)
+}
+
+pub proof fn ratio_times_bottom(a: Rational, top: Int, bottom: Int) {
+  require bottom > 0
+  claim (whole(bottom).times(a) == whole(top)) == a.is_ratio(top, bottom)
+
+  if a.is_ratio(top, bottom) {
+    lowest_terms_are_unique(whole(bottom).times(a), whole(top), bottom * a.top, a.bottom)
+  }
+}
+
+pub proof fn whole_numbers(a: Int, b: Int) {
+  claim whole(a).plus(whole(b)) == whole(a + b) and whole(a).times(whole(b)) == whole(a * b)
 }

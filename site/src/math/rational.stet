@@ -44,6 +44,15 @@ pub spec fn Rational.times(self, other: Rational) -> Rational {
   ratio(@top * other.top, @bottom * other.bottom)
 }
 
+pub spec fn reciprocal(a: Rational) -> Rational {
+  require a != whole(0)
+  claim result.times(a) == whole(1)
+
+  inverse = ratio(if a.top < 0 { -a.bottom } else { a.bottom }, a.top.abs())
+  proof are_reciprocals(inverse, a)
+  inverse
+}
+
 proof fn gcd_divides(a: Int, b: Int) {
   require b > 0
   decreases b
@@ -91,6 +100,14 @@ pub proof fn lowest_terms_are_unique(a: Rational, b: Rational, top: Int, bottom:
 
   gcd_scales(a.top, a.bottom, b.bottom)
   gcd_scales(b.top, b.bottom, a.bottom)
+}
+
+pub proof fn lowest_terms_are_smallest(a: Rational, top: Int, bottom: Int) {
+  require a.is_ratio(top, bottom)
+  claim a.bottom <= bottom
+
+  cancels_to_lowest_terms(top, bottom)
+  lowest_terms_are_unique(a, ratio(top, bottom), top, bottom)
 }
 
 pub proof fn are_reciprocals(a: Rational, b: Rational) {

@@ -7,7 +7,7 @@ import ./matrix {
 }
 import ./method { reduce }
 import ./move { Move }
-import ./rational { Rational, are_reciprocals, ratio, whole }
+import ./rational { Rational, reciprocal, whole }
 import ./route { Route }
 
 part proofs/span

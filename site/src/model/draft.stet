@@ -5,6 +5,7 @@ import ../math/matrix { Matrix }
 import ../math/move { Move, Refusal }
 import ../math/numerals
 import ./notation { unknown_names }
+import ./suggestion { Suggestion, are_whole_ways_to_clear, ways_to_clear, whole_ways_to_clear }
 
 pub table Kind | label: Str {
   add          | "Add"
@@ -27,9 +28,6 @@ pub data Draft {
 
 pub type Verdict = legal(Move) | refused(reason: Text)
 
-// Factors that would get something done.
-pub data Suggestion { key label: Text, own_factor: Fraction = Fraction(1), factor: Fraction }
-
 // The factors start as the first suggestion.
 pub fn Draft.new(matrix: Matrix, kind: Kind, source: Size, target: Size) -> Draft {
   plain = Draft { kind, source, target, factor: if kind == :scale { "2" } else { "1" } }
@@ -48,6 +46,15 @@ pub fn Draft.with_rows(self, matrix: Matrix, source: Size, target: Size) -> Draf
 }
 
 pub fn Draft.suggestions(self, matrix: Matrix) -> List<Suggestion> {
+  claim if @kind == :combine {
+    are_whole_ways_to_clear(
+      result,
+      matrix.rows[@source],
+      matrix.rows[@target],
+      unknown_names(matrix.unknowns()),
+    )
+  }
+
   match @kind {
     :add => ways_to_clear(matrix.rows[@source], matrix.rows[@target])
     :scale => match matrix.rows[@target].get(lead(matrix, @target)) {
@@ -57,25 +64,8 @@ pub fn Draft.suggestions(self, matrix: Matrix) -> List<Suggestion> {
       else => []
     }
     :swap => []
-    :combine => ways_to_clear(matrix.rows[@source], matrix.rows[@target]).map(in_whole_numbers)
+    :combine => whole_ways_to_clear(matrix.rows[@source], matrix.rows[@target])
   }
-}
-
-fn ways_to_clear(source: [Fraction], target: [Fraction]) -> List<Suggestion> {
-  var ways = List<Suggestion>()
-  for column, name in unknown_names(source.size - 1) {
-    if source[column].is_zero() or target[column].is_zero() { continue }
-    factor = target[column].times(source[column].reciprocal()).negated()
-    ways.push(Suggestion { label: "Clear {name}", factor })
-  }
-
-  ways
-}
-
-// Where R₂ − (3/2)R₁ clears an unknown, so does 2R₂ − 3R₁. A fraction is in its lowest terms, so no
-// smaller whole factors would do.
-fn in_whole_numbers(way: Suggestion) -> Suggestion {
-  Suggestion { ..way, own_factor: way.factor.denominator(), factor: way.factor.numerator() }
 }
 
 // Whether this is the move that the student has set up.

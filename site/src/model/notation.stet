@@ -113,12 +113,21 @@ pub fn terms(coefficients: [Fraction], names: [Text]) -> List<Term> {
     result is [term] and shows(term, coefficients[0], names[0])
   }
 
+  claim if names.size == 2 and not coefficients[0].is_zero() and not coefficients[1].is_zero() {
+    result is [first, second]
+      and shows(first, coefficients[0], names[0])
+      and shows(second, coefficients[1], names[1])
+  }
+
   places = aligned_terms(coefficients, names)
   var sum = List<Term>()
   for i, place in places {
     invariant every key: Key { key.evaluate(sum) == key.combine(coefficients, names, i) }
     invariant if i == 0 { sum.size == 0 }
     invariant if i == 1 and places[0] is some(first) { sum == [first] }
+    invariant if i == 2 and places[0] is some(first) and places[1] is some(second) {
+      sum == [first, second]
+    }
 
     spec before = sum
     if place is some(term) { sum.push(term) }
@@ -154,6 +163,14 @@ pub fn equation_text(row: [Fraction]) -> Text {
 pub data Formula { row: Text, arrow: Text, sum: List<Term> }
 
 pub fn formula_of(move: Move) -> Formula {
+  // A Combine is written with the rows and factors that it's made with, and its own factor first.
+  claim if move is :combine(used, changed, own_factor, factor) and move.is_legal(subscripts.size) {
+    result.row == row_name(changed)
+      and result.sum is [own, other]
+      and shows(own, own_factor, row_name(changed))
+      and shows(other, factor, row_name(used))
+  }
+
   (source, target) = (row_name(move.source()), row_name(move.target()))
   match move {
     :swap(_, _) => Formula { row: source, arrow: "↔", sum: terms([Fraction(1)], [target]) }

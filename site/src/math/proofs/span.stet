@@ -94,15 +94,6 @@ proof fn is_made_later(
   prove is_made_by(row, after, later)
 }
 
-spec fn reciprocal(a: Rational) -> Rational {
-  require a != whole(0)
-  claim result.times(a) == whole(1)
-
-  inverse = ratio(if a.top < 0 { -a.bottom } else { a.bottom }, a.top.abs())
-  proof are_reciprocals(inverse, a)
-  inverse
-}
-
 // The weight that a row needs before a move with these factors, to make what `weights` make after
 // it.
 spec fn earlier_weight(
