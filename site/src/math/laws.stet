@@ -94,7 +94,6 @@ pub proof fn times_cancels(a: Rational, b: Rational, c: Rational) {
   require c != whole(0)
   claim (a.times(c) == b.times(c)) == (a == b)
 
-  commutative(c, reciprocal(c))
   times_is_associative(a, c, reciprocal(c))
   times_is_associative(b, c, reciprocal(c))
   zero_and_one(a)

@@ -106,7 +106,6 @@ pub proof fn lowest_terms_are_smallest(a: Rational, top: Int, bottom: Int) {
   require a.is_ratio(top, bottom)
   claim a.bottom <= bottom
 
-  cancels_to_lowest_terms(top, bottom)
   lowest_terms_are_unique(a, ratio(top, bottom), top, bottom)
 }
 

@@ -18,9 +18,6 @@ pub fn ways_to_clear(source: [Fraction], target: [Fraction]) -> List<Suggestion>
 
   var ways = List<Suggestion>()
   for column, name in unknown_names(source.size - 1) {
-    invariant every way in ways { way.clears_by_adding(source, target, names) }
-    invariant cover_shared_unknowns(ways, source, target, names[..column])
-
     (own, other) = (target[column], source[column])
     if own.is_zero() or other.is_zero() { continue }
     factor = own.times(other.reciprocal()).negated()

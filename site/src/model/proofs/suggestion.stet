@@ -26,7 +26,6 @@ proof fn quotient_clears(b: Rational, a: Rational, reciprocal: Rational) {
 
   laws.times_is_associative(b, reciprocal, a)
   laws.zero_and_one(b)
-  laws.zero_and_one(reciprocal)
   multiple_cancels(whole(0), b.times(reciprocal), a)
 }
 
@@ -91,8 +90,6 @@ proof fn only_its_ratio_clears(k: Rational, b: Rational, a: Rational, m: Int, n:
     laws.zero_and_one(whole(m))
   }
 
-  laws.commutative(mb, mk.times(a))
-  laws.commutative(mb, whole(n).times(a))
   laws.plus_cancels(mk.times(a), whole(n).times(a), mb)
   laws.times_cancels(mk, whole(n), a)
   laws.ratio_times_bottom(k, n, m)
