@@ -1,6 +1,7 @@
 import test_tabs { BrowserTab, css, open_tab, role, wait }
 import ../helpers { equations, step, symbols }
 import ../keys { commands }
+import ../model/examples { Example }
 
 with test_tabs
 
@@ -149,6 +150,21 @@ test "a Combine's form and working fit a phone" {
   tab = combining()
   tab.resize(390, 800)
   expect not tab.overflows_horizontally(css("html, .composer, .prose, .segmented, .scroller"))
+}
+
+test "a Combine fits a phone on every example" {
+  tab = open_tab("/")
+  tab.resize(390, 800)
+  for label in [each(Example.all).title, "Make my own move", "Combine"] { tab.click(label) }
+  expect not tab.overflows_horizontally(css("html, .composer, .prose, .segmented, .scroller"))
+}
+
+test "a long first factor that was suggested can be changed, and then used" {
+  tab = combining("999999999989_1~1/555555555557_0")
+  expect factors(tab) == ["555555555550888888888873", "-1"]
+  expect tab.attribute(factor_fields[0], "maxlength") == "64"
+  for key in ["home", "-", "enter"] { tab.press_in(factor_fields[0], key) }
+  expect equations(tab)[1] == "−1999999999978x=−1"
 }
 
 test "a Combine's factors can be fractions or decimals" {
