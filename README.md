@@ -80,6 +80,8 @@ A solution here is one in rational numbers. The proofs build on the claims of St
 | Sums, products and reciprocals are exact, and in lowest terms. | math/fraction.stet |
 | A move is refused just when it multiplies by zero, uses a row on itself, or names a row that isn't there. A refused move changes nothing. | math/move.stet, model/notebook.stet |
 | A legal move does what it says, and neither gains nor loses a solution. | math/matrix.stet |
+| A Combine changes just one row, to exactly what its formula says. The formula has that row's own factor first. | math/matrix.stet, model/notation.stet |
+| A Combine has a suggestion for each unknown that both rows have. Each clears the unknown that it names, with the smallest whole factors of which the first is positive, and makes no fraction out of whole numbers. | model/suggestion.stet, model/draft.stet |
 | From any matrix, the method comes to an end, in reduced row echelon form. | math/method.stet |
 | Every legal route ends at the same reduced matrix. That rests on a proof that the reduced form is unique, and not on a check as the page runs. | math/echelon.stet, math/route.stet, model/notebook.stet |
 | A system is called impossible just when a row of its reduced matrix says that zero equals something else, which is just when the original has no solution. Such a row at any earlier step also means that there's none. | math/outcome.stet |
@@ -89,7 +91,7 @@ A solution here is one in rational numbers. The proofs build on the claims of St
 | When values are put back in the original equations, each total is right, and every line gets a ✓ just when they solve the system. | model/answer.stet |
 | There's a trace just when the system has no solution. Its lines are the multiples of the original rows that their labels say, and add up to zero equals something else. That's the row that it names, at the first step that has one. | model/answer.stet, math/trace.stet |
 | A move's working has the equations that the move makes, and the multiples of rows that they come from. | model/commentary.stet |
-| The move that you set up is allowed just when it's legal, and has the kind, the rows and the factor that you gave, as that factor was read. | model/draft.stet |
+| The move that you set up is allowed just when it's legal, and has the kind, the rows and the factors that you gave, as those were read. | model/draft.stet |
 | Your move is recorded as yours, after the steps that led to it. It changes no route but the one that you end up on. | model/notebook.stet |
 | Within a notebook, nothing but erasing loses a written step, and nothing changes the system or the method's own route. | model/notebook.stet |
 | Going to a step changes no route's moves. Erasing removes just that route, and keeps your place unless you were on it. Replaying a link's route adds one that has each of its moves, or nothing if it's refused, and leaves the others alone. | model/notebook.stet |
@@ -107,7 +109,7 @@ A solution here is one in rational numbers. The proofs build on the claims of St
 - They're about calls that return. The method is also proved to return, unless it runs out of memory
   or stack. That the rest doesn't panic is only tested.
 - They hold for numbers and matrices of any size, except that only six rows and six unknowns have
-  names. So formulas, traces and workings are covered up to the page's own limit.
+  names. So formulas, traces, workings and suggestions are covered up to the page's own limit.
 - That a route exists before it's visited or erased, and that the one to erase isn't the method's,
   is checked on every call. So is that a checked route starts from its notebook's system.
 
@@ -122,7 +124,8 @@ others have fractions and decimals of up to 12 digits, with rows that depend on 
   independent rows. The verdict's count of moves left, and what it says that the solution gives.
 - Writing numbers, equations and explanations. Formulas and traces are read back from their text, on
   the page too, and checked against the original system.
-- Which pivot the method picks, which factors it suggests to you, and the reason for a refusal.
+- Which pivot the method picks, the suggestions for Add and Multiply, and the reason for a refusal.
+- Putting a suggestion's factors in the form, and keeping yours when you choose other rows.
 - Whether your move starts a new route or carries on with the one that you're on.
 - That a saved link is accepted, and gives back the same notebook. Its moves go through the proved
   rules.
@@ -154,13 +157,16 @@ others have fractions and decimals of up to 12 digits, with rows that depend on 
 - Escape closes the editor, and keeps what you've typed for the next time. Cancel discards it.
 - In "Check my working", Close and Escape both keep the text. A matrix with too few rows is refused
   at its first line, one with too many at the first extra row, and an empty box at line 1.
-- One checked matrix can have some rows multiplied, and others given multiples of different unchanged
-  rows. Each still gets one move.
+- One checked matrix can have some rows multiplied, and others added to or combined with different
+  unchanged rows. Each still gets one move. The moves that the page fills in are never Combines.
 - A lone matrix that's the open system keeps your routes, and goes to step 0. Working that you've
   mended or added to is a new route, beside the one from the earlier check.
 - The verdict stays while you step or take over. It goes when you put it away, erase a route, open a
   system, or use Undo or the browser's Back.
-- A factor that you've typed is kept when you choose other rows, but not another kind of move.
+- A factor that you've typed is kept when you choose other rows, but not another kind of move. So is
+  any suggestion but the first. Clicking the first lets the factors follow the rows again.
+- A Combine whose first factor is 1 has the same formula as an Add. It's still recorded as a Combine,
+  so making each of them at the same step gives two routes.
 - The arrow keys step through the route, unless you've tabbed to something that uses them: a field,
   a slider, the planes, or anything that's wide enough to scroll.
 
@@ -172,7 +178,7 @@ extra/code_view's field, whose line numbers the messages refer to. It leaves out
 - extra/sortable, which drops a row *between* others, where this page drops one *onto* another.
 - extra/data_table and its grid, which are for records with fixed fields. A matrix changes width,
   is typeset in brackets, and mustn't be sorted or filtered.
-- widgets/tabs for the three kinds of move, which are one field of a form. They use the look's
+- widgets/tabs for the four kinds of move, which are one field of a form. They use the look's
   segmented buttons.
 - extra/diff_view for a slip and the matrix before it. It marks whatever changed, where a right row
   can change and the page mustn't guess at an entry.
