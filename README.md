@@ -73,45 +73,52 @@ It's written in Stet, whose pages are experimental, and has only been tried in C
 
 ## The rules, and what's proved
 
-A solution here is one in rational numbers. The proofs build on the claims of Stet's big integers.
+A solution here is one in rational numbers. A notebook is one system with all of its routes, and a
+step is written once you've reached it. The proofs build on the claims of Stet's big integers.
 
 | Rule | Where, in site/src |
 |-|-|
 | Sums, products and reciprocals are exact, and in lowest terms. | math/fraction.stet |
 | A move is refused just when it multiplies by zero, uses a row on itself, or names a row that isn't there. A refused move changes nothing. | math/move.stet, model/notebook.stet |
-| A legal move does what it says, and neither gains nor loses a solution. | math/matrix.stet |
+| A legal move swaps, multiplies, adds or combines just the rows that it names, and neither gains nor loses a solution. | math/matrix.stet |
 | A Combine changes just one row, to exactly what its formula says. The formula has that row's own factor first. | math/matrix.stet, model/notation.stet |
-| A Combine has a suggestion for each unknown that both rows have. Each clears the unknown that it names, with the smallest whole factors of which the first is positive, and makes no fraction out of whole numbers. | model/suggestion.stet, model/draft.stet |
+| A Combine has a suggestion for each unknown that both rows have. Each clears that unknown, and makes no fraction out of whole numbers. Its factors are the smallest whole ones that do, and the first is positive. | model/suggestion.stet, model/draft.stet |
 | From any matrix, the method comes to an end, in reduced row echelon form. | math/method.stet |
 | Every legal route ends at the same reduced matrix. That rests on a proof that the reduced form is unique, and not on a check as the page runs. | math/echelon.stet, math/route.stet, model/notebook.stet |
-| A system is called impossible just when a row of its reduced matrix says that zero equals something else, which is just when the original has no solution. Such a row at any earlier step also means that there's none. | math/outcome.stet |
+| A system is called impossible just when it has no solution, and just when a row of its reduced matrix says that zero equals something else. Such a row at an earlier step also means that there's no solution. | math/outcome.stet |
 | A single solution solves the original system, and nothing else does. | math/outcome.stet |
 | A family's formulas are true of every solution of the original system, and of nothing else. | model/answer.stet, math/family.stet |
 | Any values that you try for the free variables give a solution of the original system, which has those values. | model/answer.stet |
-| When values are put back in the original equations, each total is right, and every line gets a ✓ just when they solve the system. | model/answer.stet |
-| There's a trace just when the system has no solution. Its lines are the multiples of the original rows that their labels say, and add up to zero equals something else. That's the row that it names, at the first step that has one. | model/answer.stet, math/trace.stet |
+| When values are put back in the original equations, each total is right. They get a full set of ✓s just when they solve the system. | model/answer.stet |
+| A contradiction is traced just when the system has no solution. Each line of the trace is the multiple of an original row that its label says. They add up to the contradiction, which is in the row that's named, at the first step that has one. | model/answer.stet, math/trace.stet |
 | A move's working has the equations that the move makes, and the multiples of rows that they come from. | model/commentary.stet |
 | The move that you set up is allowed just when it's legal, and has the kind, the rows and the factors that you gave, as those were read. | model/draft.stet |
 | Your move is recorded as yours, after the steps that led to it. It changes no route but the one that you end up on. | model/notebook.stet |
 | Within a notebook, nothing but erasing loses a written step, and nothing changes the system or the method's own route. | model/notebook.stet |
-| Going to a step changes no route's moves. Erasing removes just that route, and keeps your place unless you were on it. Replaying a link's route adds one that has each of its moves, or nothing if it's refused, and leaves the others alone. | model/notebook.stet |
+| Going to a step changes no route's moves. Erasing removes just that route, and keeps your place unless you were on it. | model/notebook.stet |
+| A route from a link is either refused, or added with every one of its moves. The other routes are left alone. | model/notebook.stet |
 | No route is listed twice, unless the notebook came from a link that has it twice. | model/notebook.stet |
 | Merging two notebooks on one system, as Undo does, keeps every written step of both. | model/notebook.stet |
 | A matrix of your working is called right just when legal moves lead to it from the one before. The slip is the first that isn't, and comes with the one before it. | math/bridge.stet, model/review.stet |
 | A row of the slip is marked just when it isn't a sum of multiples of the previous matrix's rows. | math/span.stet, model/review.stet |
 | Your checked route passes through each right matrix, exactly and in order, by moves that are recorded as yours. The notebook opens at the last of them, and the route ends at the same reduced matrix as every other. | model/review.stet, model/notebook.stet |
-| Adding a checked route to a notebook keeps every route and written step that was there. With no moves, it adds no route. | model/notebook.stet |
+| Checking working on the open system keeps every route and written step that was there. Working with no moves adds no route. | model/notebook.stet |
 
 ### Where the proofs stop
 
-- They start from numbers that have been read, and end at the values that a view is given. In a
-  formula or a label, those are each term's minus sign, number and name. No claim says what's drawn.
-- They're about calls that return. The method is also proved to return, unless it runs out of memory
-  or stack. That the rest doesn't panic is only tested.
+- They start once what you typed has been read as numbers, and stop before anything is drawn. In a
+  formula or a label, they cover each term's minus sign, number and name.
+- Only a Combine's formula is proved to match its move. The formulas for Add, Multiply and Swap are
+  only tested. So are each move's words, the label "new R₂" in a working, and that rows and unknowns
+  are named in the right order.
+- They keep your work safe only within one notebook. Opening an example, entering a system or checking
+  another one replaces the notebook, and getting it back by Undo or Back is only tested.
+- They say that an answer is right if one is given. The method is also proved to finish, unless it
+  runs out of memory or stack. That the rest doesn't crash or hang is only tested.
 - They hold for numbers and matrices of any size, except that only six rows and six unknowns have
   names. So formulas, traces, workings and suggestions are covered up to the page's own limit.
-- That a route exists before it's visited or erased, and that the one to erase isn't the method's,
-  is checked on every call. So is that a checked route starts from its notebook's system.
+- Three things are checked on every call, and not proved: a route that you visit or erase exists, the
+  method's own route isn't erased, and a checked route starts from its notebook's system.
 
 ## What's only tested
 
