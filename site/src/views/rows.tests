@@ -1,5 +1,5 @@
 import test_tabs { BrowserTab, css, open_blank_tab, open_tab, wait }
-import ../helpers { equations, step }
+import ../helpers { equations, step, symbols }
 
 with test_tabs
 
@@ -61,4 +61,31 @@ test "a row is let go if a key changes the matrix in the middle of a drag" {
   tab.press("right")
   tab.pointer_up()
   expect step(tab) == "Step 1 of 9" and tab.count(css(".dragged, .target, .composer")) == 0
+}
+
+fn on_touch_screen(width: Int, height: Int, example: Str) -> BrowserTab {
+  tab = open_blank_tab()
+  tab.add_touch_screen()
+  tab.resize(width, height)
+  tab.visit("/")
+  tab.tap(example)
+  tab
+}
+
+fn chosen_kind(tab: BrowserTab) -> List<Text> { tab.texts(css(".segmented [aria-pressed=true]")) }
+
+test "a tap on a row opens Multiply, and it takes a second tap to make the move" {
+  tab = on_touch_screen(390, 844, "Five unknowns")
+  tab.tap(css("#row-1 .entry:nth-child({each(1..=6)})"))
+  expect step(tab) == "Step 0 of 10" and tab.count(css(".routes li")) == 1
+  expect chosen_kind(tab) == ["Multiply"] and tab.value("Factor") == "1/2"
+  tab.tap("Make this move")
+  expect step(tab) == "Step 1 of 10" and symbols(tab, ".journal .formula") == ["R₁←1/2R₁"]
+}
+
+test "a tap on a row opens Multiply on a page that's been scrolled" {
+  tab = on_touch_screen(390, 664, "Three planes")
+  tab.scroll_by(css("h1"), 0.0, 100.0)
+  tab.tap(css("#row-1 .entry:first-child"))
+  expect step(tab) == "Step 0 of 9" and chosen_kind(tab) == ["Multiply"]
 }
