@@ -1,5 +1,7 @@
+import random
 import test_tabs { BrowserTab, css, open_blank_tab, open_tab, wait }
 import ../helpers { equations, step, symbols }
+import ../model/examples { Example }
 
 with test_tabs
 
@@ -88,4 +90,45 @@ test "a tap on a row opens Multiply on a page that's been scrolled" {
   tab.scroll_by(css("h1"), 0.0, 100.0)
   tab.tap(css("#row-1 .entry:first-child"))
   expect step(tab) == "Step 0 of 9" and chosen_kind(tab) == ["Multiply"]
+}
+
+// Presses `x` pixels along the bottom of these entries. A drag goes just into the next row, and is
+// short enough for a browser to call it a tap.
+fn press(tab: BrowserTab, entries: Str, x: F64, is_finger: Bool, is_drag: Bool) {
+  y = tab.bounding_box(entries).height - 4.0
+  if is_finger {
+    tab.finger_down(entries, x, y)
+    if is_drag { tab.finger_move(entries, x, y + 8.0) }
+    tab.finger_up()
+  } else {
+    tab.point_at(entries, x, y)
+    tab.pointer_down()
+    if is_drag { tab.point_at(entries, x, y + 8.0) }
+    tab.pointer_up()
+  }
+}
+
+test "wherever a row is on any screen, a press or a drag on it only opens its form" {
+  set_time_limit(120s)
+  (example, is_drag) = (each(Example.all), each(false, true))
+  var rng = random.stream(Int(example), Int(is_drag))
+  tab = on_touch_screen(390, 844, example.title)
+  before = tab.address()
+  for turn in 0..8 {
+    height = 400 + rng.below(500)
+    row = rng.below(example.rows.size - Int(is_drag))
+    entries = css("#row-{row + 1} .entries")
+    tab.resize(320 + rng.below(500), height)
+    tab.hover(entries)
+    tab.scroll_by(entries, 0.0, tab.bounding_box(entries).y - F64(rng.below(height - 100)))
+    x = 1.0 + rng.float() * min(tab.bounding_box(entries).width - 2.0, 240.0)
+    is_finger = turn % 4 != 3
+    press(tab, entries, x, is_finger, is_drag)
+
+    // Anything else that was pressed would have taken the focus.
+    expect tab.address() == before and tab.is_focused("Make this move")
+    expect chosen_kind(tab) == [if is_drag { "Add" } else { "Multiply" }]
+    expect tab.value("Row to change") == "{row + Int(is_drag)}"
+    tab.press("escape")
+  }
 }
