@@ -8,8 +8,9 @@ step, and Gauss-Jordan elimination finishes from wherever you leave off.
   a number, a hyphen, a minus sign or an en dash makes it negative.
 - **Play or step** through the method. It rings each pivot, says why it moves, and works the move out
   on the equations. With two or three unknowns, the rows are also drawn as lines or planes.
-- **Take over.** Rewind, and drag one row onto another to add or swap, or click a row to multiply
-  it. "Make my own move" does the same without a pointer, and `?` lists the keys.
+- **Take over.** Rewind, and drag one row onto another to add or swap, or click or tap a row to
+  multiply it. That only opens a form, and no move is made until you confirm it. "Make my own move"
+  does the same without a pointer, and `?` lists the keys.
 - **Combine two rows** in one move, such as R₂ ← 2R₂ − 3R₁, to keep to whole numbers.
 - **Compare routes.** A map shows where each of yours branched off, and how many moves it takes.
 - **Read the result:** one solution, a family whose free variables you can slide, or a contradiction
@@ -140,6 +141,7 @@ others have fractions and decimals of up to 12 digits, with rows that depend on 
   right notebook.
 - That the method's steps are marked as its own, and how much work it takes to open a link.
 - The map of routes, and the picture, which uses floats but never feeds back into a matrix.
+- That a tap, a click or a drag on a row presses nothing else, on screens of many sizes.
 - All that the page draws and does, including dragging, playing, the keys, and passing the right
   values to the proved functions.
 

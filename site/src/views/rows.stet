@@ -80,6 +80,9 @@ view LiveRow(row: Size, origin: Int, marks: Marks) {
     on.pointermove={carry(event)}
     on.pointerup={put_down(event)}
     on.pointercancel={if @grip?.pointer == event.id { @grip = none }}
+    // A browser follows a tap with a click on whatever is under the finger by then, and opening the
+    // form may have scrolled a button there.
+    on.touchend={event.prevent_default()}
   >
     <span class="handle math"><Icon name={icons.grip_vertical}/><i>{row_name(row)}</i></span>
   </TableauRow>
