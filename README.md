@@ -142,6 +142,7 @@ others have fractions and decimals of up to 12 digits, with rows that depend on 
 - That the method's steps are marked as its own, and how much work it takes to open a link.
 - The map of routes, and the picture, which uses floats but never feeds back into a matrix.
 - That a tap, a click or a drag on a row presses nothing else, on screens of many sizes.
+- The rings and the contrast of text with forced colors on, by test/forced-colors.mjs.
 - All that the page draws and does, including dragging, playing, the keys, and passing the right
   values to the proved functions.
 
@@ -152,6 +153,8 @@ others have fractions and decimals of up to 12 digits, with rows that depend on 
   isn't 0 = 1, the result says why they differ.
 - Every example fits a phone that's 390 pixels wide, with no sideways scrolling. There, a matrix with
   four unknowns or more has its equations under it.
+- A high-contrast theme rings the same entries as the others, solid for a pivot and dashed for one
+  that's being cleared. The chosen route has the theme's own highlight.
 - When an answer wraps, a minus sign stays with its number.
 - The method takes a 1 as its pivot if there's one to be had, and otherwise the first entry that
   isn't 0.

@@ -2,7 +2,7 @@
 
 .legend { display: flex; gap: 0.6rem; font-size: 1.1rem; }
 .legend i { border-bottom: 3px solid; color: var(--ink); }
-.legend .absent { border-color: transparent; opacity: 0.5; }
+.legend .absent { padding-bottom: 3px; border-style: none; opacity: 0.5; }
 
 .drawing { display: grid; flex: 1; place-items: center; padding: 0.5rem; }
 .drawing :global(svg) { width: 100%; max-width: 21rem; height: auto; }

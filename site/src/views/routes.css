@@ -8,6 +8,11 @@ li, .stop { --pen: var(--method); }
 .yours { --pen: var(--student); }
 strong { color: var(--pen); }
 
+/* The look gives a pressed button the theme's highlight, and leaves the colors inside it alone. */
+@media (forced-colors: active) {
+  .name > :is(strong, .why) { color: inherit; }
+}
+
 .scroller { flex: 1; padding-inline: 1.25rem; }
 .map {
   position: relative;

@@ -55,6 +55,11 @@
 .pivot > span { border-color: var(--highlight-edge); background: var(--highlight); }
 .cleared > span { border: 2px dashed var(--highlight-edge); }
 
+/* Forced colors would paint the transparent ring, which is only there to keep room for one. */
+@media (forced-colors: active) {
+  .entry:not(.pivot, .cleared) > span { padding-inline: calc(0.25em + 2px); border-style: none; }
+}
+
 /* Each equation shares its row's columns, and is moved down by the height of the matrix. */
 .equation-name { display: none; color: var(--ink); text-align: right; }
 @media screen and (max-width: 40rem) {
