@@ -90,6 +90,40 @@ test "the box first holds the open system, and keeps its text until another is o
   expect text_in_box(tab) == as_typed(system)
 }
 
+test "checked working comes back with its system, by Undo or by the browser's Back" {
+  slipped = "1 1 3; 1 -1 1 → 1 1 3; 0 -2 4 → 1 1 3; 0 1 -2 → 1 0 5; 0 1 -2"
+  tab = open_tab("/")
+  check_working(tab, slipped)
+  tab.click("Two lines")
+  if each(true, false) { tab.click("Undo") } else { tab.back() }
+  expect tab.count(css(".verdict")) == 0 and text_in_box(tab) == as_typed(slipped)
+  for label in ["Check my working", "Check it"] { tab.click(label) }
+  expect tab.texts(css(".verdict h2")) == ["The slip is in matrix 2"]
+}
+
+test "unfinished text stays with the system that it was typed on, until a reload" {
+  unfinished = as_typed("2 3 7; 4 -1 2 → 2 3 7; 0 -7")
+  tab = open_tab("/")
+  for label in ["Two lines", "Check my working"] { tab.click(label) }
+  tab.type("Your matrices", unfinished)
+  for label in ["Close", "Three planes"] { tab.click(label) }
+  expect text_in_box(tab) == as_typed("2 1 -1 1; 1 -1 2 5; -1 2 1 6")
+  tab.click("Two lines")
+  expect text_in_box(tab) == unfinished
+  tab.reload()
+  expect text_in_box(tab) == as_typed("2 3 7; 4 -1 2")
+}
+
+test "going Back while the box is open leaves its text with the system that it was typed on" {
+  tab = open_tab("/")
+  for label in ["Two lines", "Check my working"] { tab.click(label) }
+  tab.type("Your matrices", "2 3")
+  tab.back()
+  expect tab.value("Your matrices") == as_typed("2 1 -1 1; 1 -1 2 5; -1 2 1 6")
+  for label in ["Close", "Two lines"] { tab.click(label) }
+  expect text_in_box(tab) == "2 3"
+}
+
 test "opening the box stops the playing, and typing in it is no shortcut" {
   tab = open_tab("/")
   for label in ["Play", "Check my working"] { tab.click(label) }
