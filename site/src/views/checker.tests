@@ -1,3 +1,4 @@
+import random
 import test_tabs { BrowserTab, css, open_tab, role }
 import ../helpers { check_working, equations, step, symbols }
 import ../math/helpers as math { as_typed }
@@ -122,6 +123,73 @@ test "going Back while the box is open leaves its text with the system that it w
   expect tab.value("Your matrices") == as_typed("2 1 -1 1; 1 -1 2 5; -1 2 1 6")
   for label in ["Close", "Two lines"] { tab.click(label) }
   expect text_in_box(tab) == "2 3"
+}
+
+// The open system, as the box would have it.
+fn open_system(tab: BrowserTab) -> Text {
+  (_, some(link)) = tab.address().cut('#') else panic("nothing has been saved")
+  link.cut('.').0.replace("_", " ").replace("~", "\n")
+}
+
+type Deed =
+  | leave
+  | check
+  | leave_then_check
+  | check_in_vain
+  | leave_by_back
+  | try_example
+  | enter
+  | undo
+  | back
+
+test "whatever is typed, checked and opened, each system has its own text" {
+  set_time_limit(120s)
+  var rng = random.new(each(0..4)), texts = Map<Text, Text>()
+  var deeds = List.filled_by(3 * Deed.all.size, i => Deed.all[i / 3])
+  rng.shuffle(edit deeds)
+  tab = open_tab("/#7_7.0_0.0")
+  for turn, deed in deeds {
+    was_open = open_system(tab)
+    start = as_typed(["2 3 7; 4 -1 2", "1 3 7; 4 -1 2", "1 2"][rng.below(3)])
+    typed = " {start}{" ".repeat(turn)}\n"
+    can_go_back = was_open != "7 7"
+    if deed is :leave | :check | :leave_then_check | :check_in_vain | :leave_by_back {
+      tab.click("Check my working")
+      tab.type("Your matrices", if deed == :check_in_vain { typed + "?" } else { typed })
+    }
+
+    match deed {
+      :leave | :leave_by_back => {
+        if deed == :leave_by_back and can_go_back { tab.back() }
+        tab.click("Close")
+        texts[was_open] = typed
+      }
+      :check => {
+        tab.click("Check it")
+        texts[start] = typed
+      }
+      :leave_then_check => {
+        for label in ["Close", "Check my working", "Check it"] { tab.click(label) }
+        _ = texts.swap_remove(was_open)
+        texts[start] = typed
+      }
+      :check_in_vain => {
+        for label in ["Check it", "Close"] { tab.click(label) }
+        texts[was_open] = typed + "?"
+      }
+      :try_example => tab.click("Two lines")
+      :enter => {
+        tab.click("Enter a system")
+        tab.type("Row 1, x", "{1 + rng.below(2)}")
+        tab.click("Reduce it")
+      }
+      :undo => if tab.is_visible("Undo") { tab.click("Undo") }
+      :back => if can_go_back { tab.back() }
+    }
+
+    now_open = open_system(tab)
+    expect text_in_box(tab) == (texts.get(now_open) else now_open)
+  }
 }
 
 test "opening the box stops the playing, and typing in it is no shortcut" {
