@@ -44,7 +44,11 @@ It's written in Stet, whose pages are experimental, and has only been tried in C
 - **What you give.** Up to 30 matrices, a row to a line, with blank lines between them. Spaces and
   tabs separate entries, and `|`, `[` and `]` count as spaces. The first is the system, and all have
   its shape and the editor's limits. Other text changes nothing, and you're told its first faulty
-  line. The text is kept until another system is opened.
+  line.
+- **Each system keeps its own text** until a reload, exactly as you typed it, however that system is
+  opened again. Checked text belongs to the system that it starts with, and replaces what that one
+  had. Other text belongs to the system that was open while you typed it. A system with no text
+  starts with its own matrix.
 - **A matrix is right** just when legal moves, however many, lead to it from the one before. So **a
   slip passes if legal moves could have made it**, even if they aren't the moves that you meant.
 - **Checking stops at the first that isn't right.** Each of its rows that isn't a sum of multiples of
@@ -127,6 +131,7 @@ The generated systems have up to six equations in six unknowns. Some have small 
 others have fractions and decimals of up to 12 digits, with rows that depend on each other.
 
 - Reading typed numbers, making a system or a run of matrices of them, and naming a faulty line.
+- That each system keeps its own text in "Check my working".
 - Which moves a checked route uses, and when they're said to be filled in.
 - That an equation was lost when a slip has no marked row, which is compared with a model that counts
   independent rows. The verdict's count of moves left, and what it says that the solution gives.
@@ -169,6 +174,9 @@ others have fractions and decimals of up to 12 digits, with rows that depend on 
 - Escape closes the editor, and keeps what you've typed for the next time. Cancel discards it.
 - In "Check my working", Close and Escape both keep the text. A matrix with too few rows is refused
   at its first line, one with too many at the first extra row, and an empty box at line 1.
+- If the browser's Back opens another system while the box is open, the box changes to that system's
+  text. Text that you've closed the box on, and then check unchanged, moves to the system that it
+  starts with, and leaves no copy behind.
 - One checked matrix can have some rows multiplied, and others added to or combined with different
   unchanged rows. Each still gets one move. The moves that the page fills in are never Combines.
 - A lone matrix that's the open system keeps your routes, and goes to step 0. Working that you've

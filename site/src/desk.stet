@@ -28,8 +28,8 @@ pub var just_made: Move? = none
 // The values that are being tried for a family's free variables, by column.
 pub var free_values = Map<Int, Int>()
 
-// What's been typed in "Check my working", which is kept until another system is opened.
-pub var typed_working: Text? = none
+// Each system's text for "Check my working", which is kept until a reload.
+var workings = Map<Matrix, Text>()
 
 // The verdict that's showing, which is always on the open system.
 pub var checked: Checked? = none
@@ -46,6 +46,10 @@ pub fn open(start: Matrix) { put_away_for(Notebook(start)) }
 // If the text can't be read, this fails and changes nothing.
 pub fn check(working: Str) {
   review = Review(transcript.parse(working))
+
+  // Checked text belongs to the system that it starts with, even if it had been left on this one.
+  if @workings.get(@system) == working { _ = @workings.swap_remove(@system) }
+  keep_working(review.route.start(), working)
   if review.route.start() != @system { open(review.route.start()) }
   interrupt()
   @book.follow(review.route)
@@ -53,7 +57,9 @@ pub fn check(working: Str) {
   remember()
 }
 
-pub fn keep_working(text: Str) { @typed_working = text }
+pub fn working_on(start: Matrix) -> Text { @workings.get(start) else transcript.write(start) }
+
+pub fn keep_working(start: Matrix, text: Str) { @workings[start] = text }
 
 pub fn put_verdict_away() { @checked = none }
 
@@ -162,7 +168,6 @@ fn first_example() -> Notebook { Notebook(Example.three_planes.system()) }
 
 fn show(next: Notebook) {
   interrupt()
-  if next.system() != @system { @typed_working = none }
   @book = next
   @checked = none
   @free_values = Map()

@@ -5,11 +5,23 @@ import ../desk
 import ../model/transcript { BadLine }
 
 pub view Checker(on.close) {
-  var text = desk.typed_working else transcript.write(desk.system)
+  var system = desk.system
+  var text = desk.working_on(@system)
 
   // Half-typed text isn't complained about until the form has been sent.
   var was_sent = false
   live problem: BadLine? = if @was_sent { transcript.first_problem(@text) } else { none }
+
+  // The browser's Back can open another system while the box is open.
+  task follow_system {
+    restart on desk.system
+
+    if desk.system == @system { return }
+    desk.keep_working(@system, @text)
+    @system = desk.system
+    @text = desk.working_on(@system)
+    @was_sent = false
+  }
 
   fn send() {
     @was_sent = true
@@ -18,12 +30,12 @@ pub view Checker(on.close) {
       return
     }
 
-    close()
+    on.close()
     Window.focus("verdict")
   }
 
   fn close() {
-    desk.keep_working(@text)
+    desk.keep_working(@system, @text)
     on.close()
   }
 

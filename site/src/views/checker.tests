@@ -79,7 +79,7 @@ test "text that's refused stays to be mended, and changes nothing" {
   expect text_in_box(tab) == as_typed(text) and tab.address() == before
 }
 
-test "the box first holds the open system, and keeps its text until another is opened" {
+test "the box first holds the open system, and then whatever text that system has" {
   tab = open_tab("/")
   expect text_in_box(tab) == "2 1 -1 1\n1 -1 2 5\n-1 2 1 6"
   check_working(tab, working)
@@ -88,7 +88,7 @@ test "the box first holds the open system, and keeps its text until another is o
   tab.click("Two lines")
   expect text_in_box(tab) == "2 3 7\n4 -1 2"
   tab.back()
-  expect text_in_box(tab) == as_typed(system)
+  expect text_in_box(tab) == as_typed(working)
 }
 
 test "checked working comes back with its system, by Undo or by the browser's Back" {
