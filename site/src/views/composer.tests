@@ -218,6 +218,35 @@ test "typed factors are kept even where they happen to match a suggestion" {
   expect factors(tab) == ["1", "-1"]
 }
 
+// Each is also the first suggestion for the rows that are passed on the way.
+test "a later suggestion's factors are kept even where they happen to match a first one" {
+  (system, kind, row, chosen, made) = each(
+    ("2_1_7~3_1_5", "Combine", 1, "1 -1", "−1 0 2"),
+    ("2_1_7~3_1_5", "Add", 1, "-1", "−1 0 2"),
+    ("1_1_1_6~2_3_1_11~3_1_2_11", "Combine", 3, "1 -3", "−3 −8 −1 −22"),
+  )
+  tab = combining(system)
+  for label in [kind, "Clear y"] { tab.click(label) }
+  tab.type("Row to change", "row {row}")
+  tab.type("Row to use", "row 2")
+  expect chosen == if kind == "Add" { tab.value("Factor") } else { factors(tab).join(" ") }
+  tab.click("Make this move")
+  expect symbols(tab, "#row-{row} .entry").join(" ") == made
+}
+
+test "after a later suggestion, the first or another kind of move lets the factors follow again" {
+  tab = combining("2_1_7~3_1_5")
+  tab.click("Clear y")
+  if each(true, false) {
+    tab.click("Clear x")
+  } else {
+    for label in ["Add", "Combine"] { tab.click(label) }
+  }
+
+  change_row_1_using_row_2(tab)
+  expect factors(tab) == ["3", "-2"]
+}
+
 test "going back to the first suggestion lets the factors follow the rows again" {
   tab = combining()
   tab.type(factor_fields[0], "5")
