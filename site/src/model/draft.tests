@@ -1,4 +1,4 @@
-import ../math/helpers { Sample, finished, matrix_of, text_of }
+import ../math/helpers { Index, Sample, Small, finished, matrix_of, text_of }
 import ./notation { move_text }
 
 fn offered(kind: Kind, system: Str) -> List<Text> {
@@ -106,5 +106,34 @@ test "every Combine that's suggested clears its unknown, with whole factors that
         expect row.all(entry => entry.is_whole())
       }
     }
+  }
+}
+
+type Deed = suggest(Index) | retype(Small) | choose_rows(Index, Index)
+
+// The entries are small, so that factors often match a suggestion for some other rows.
+test "factors that the student chose stay, and the others follow the rows" (
+  entries: [[Small; 4]; 3],
+  kind: Kind,
+  deeds: [Deed; 12],
+) {
+  rows = Matrix { width: 4, rows: entries.map(row => row.map(entry => Fraction(entry))) }
+  var plan = Draft(rows, kind, 0, 1), chosen: (Text, Text)? = none
+  for deed in deeds {
+    match deed {
+      :suggest(place) => {
+        way = plan.suggestions(rows).get(place % 3) else continue
+        plan = plan.with_suggestion(way)
+        chosen = if place % 3 == 0 { none } else { ("{way.own_factor}", "{way.factor}") }
+      }
+      :retype(factor) => {
+        plan = Draft { ..plan, factor: "{factor}", is_typed: true }
+        chosen = (plan.own_factor, plan.factor)
+      }
+      :choose_rows(source, target) => plan = plan.with_rows(rows, source % 3, target % 3)
+    }
+
+    fresh = Draft(rows, kind, plan.source, plan.target)
+    expect (plan.own_factor, plan.factor) == (chosen else (fresh.own_factor, fresh.factor))
   }
 }
