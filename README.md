@@ -37,7 +37,8 @@ It's written in Stet, whose pages are experimental, and has only been tried in C
   row by zero, and a second would leave just a Multiply.
 - **A suggestion** such as "Clear x" has the smallest whole factors that clear that unknown, with the
   first one positive. The factors start as the first suggestion, or as 1 and 1 if there's none.
-- **If you've changed either factor,** both are kept when you choose other rows.
+- **If you've typed either factor,** or clicked any suggestion but the first, both are kept however
+  often you choose other rows in the form.
 
 ## Check my working
 
@@ -98,6 +99,7 @@ step is written once you've reached it. The proofs build on the claims of Stet's
 | A contradiction is traced just when the system has no solution. Each line of the trace is the multiple of an original row that its label says. They add up to the contradiction, which is in the row that's named, at the first step that has one. | model/answer.stet, math/trace.stet |
 | A move's working has the equations that the move makes, and the multiples of rows that they come from. | model/commentary.stet |
 | The move that you set up is allowed just when it's legal, and has the kind, the rows and the factors that you gave, as those were read. | model/draft.stet |
+| Factors that are marked as your choice stay, however often you choose other rows in the form. | model/draft.stet |
 | Your move is recorded as yours, after the steps that led to it. It changes no route but the one that you end up on. | model/notebook.stet |
 | Within a notebook, nothing but erasing loses a written step, and nothing changes the system or the method's own route. | model/notebook.stet |
 | Going to a step changes no route's moves. Erasing removes just that route, and keeps your place unless you were on it. | model/notebook.stet |
@@ -138,7 +140,8 @@ others have fractions and decimals of up to 12 digits, with rows that depend on 
 - Writing numbers, equations and explanations. Formulas and traces are read back from their text, on
   the page too, and checked against the original system.
 - Which pivot the method picks, the suggestions for Add and Multiply, and the reason for a refusal.
-- Putting a suggestion's factors in the form, and keeping yours when you choose other rows.
+- Putting a suggestion's factors in the form, and marking typed ones or a later suggestion's as your
+  choice.
 - Whether your move starts a new route or carries on with the one that you're on.
 - That a saved link is accepted, and gives back the same notebook. Its moves go through the proved
   rules.
@@ -184,7 +187,8 @@ others have fractions and decimals of up to 12 digits, with rows that depend on 
 - The verdict stays while you step or take over. It goes when you put it away, erase a route, open a
   system, or use Undo or the browser's Back.
 - A factor that you've typed is kept when you choose other rows, but not another kind of move. So is
-  any suggestion but the first. Clicking the first lets the factors follow the rows again.
+  any suggestion but the first. Clicking the first lets the factors follow the rows again. Dragging
+  or clicking other rows of the matrix begins a new move, with its own first suggestion.
 - A Combine whose first factor is 1 has the same formula as an Add. It's still recorded as a Combine,
   so making each of them at the same step gives two routes.
 - The arrow keys step through the route, unless you've tabbed to something that uses them: a field,

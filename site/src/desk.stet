@@ -140,14 +140,14 @@ pub fn choose_rows(source: Size, target: Size) {
 }
 
 pub fn set_own_factor(text: Str) {
-  @draft = @draft.map(begun => Draft { ..begun, own_factor: text, is_typed: true })
+  @draft = @draft.map(begun => Draft { ..begun, own_factor: text, is_chosen: true })
 }
 
 pub fn set_factor(text: Str) {
-  @draft = @draft.map(begun => Draft { ..begun, factor: text, is_typed: true })
+  @draft = @draft.map(begun => Draft { ..begun, factor: text, is_chosen: true })
 }
 
-pub fn take_suggestion(way: Suggestion) { @draft = @draft?.with_suggestion(way) }
+pub fn take_suggestion(way: Suggestion) { @draft = @draft?.with_suggestion(@matrix, way) }
 
 pub fn play_draft() {
   some(:legal(move)) = @draft?.verdict(@matrix) else return

@@ -15,34 +15,47 @@ pub table Kind | label: Str {
 }
 
 // Multiplying uses only the target, and swapping has no use for the factor. Only combining gives
-// the target a factor of its own as well. `is_typed` tells the student's factors from a suggestion
-// that they happen to match.
+// the target a factor of its own as well. `is_chosen` is for factors that the student typed, or
+// took from any suggestion but the first. Their values can't show that, since they may match the
+// first.
 pub data Draft {
   kind: Kind,
   source: Size,
   target: Size,
   own_factor: Text = "1",
   factor: Text,
-  is_typed: Bool = false,
+  is_chosen: Bool = false,
 }
 
 pub type Verdict = legal(Move) | refused(reason: Text)
 
 // The factors start as the first suggestion.
 pub fn Draft.new(matrix: Matrix, kind: Kind, source: Size, target: Size) -> Draft {
+  claim result.kind == kind and result.source == source and result.target == target
+  claim not result.is_chosen
+
   plain = Draft { kind, source, target, factor: if kind == :scale { "2" } else { "1" } }
   best = plain.suggestions(matrix).first() else return plain
-  plain.with_suggestion(best)
+  plain.with_factors_of(best)
 }
 
-pub fn Draft.with_suggestion(self, way: Suggestion) -> Draft {
-  Draft { ..self, own_factor: "{way.own_factor}", factor: "{way.factor}", is_typed: false }
+pub fn Draft.with_suggestion(self, matrix: Matrix, way: Suggestion) -> Draft {
+  Draft { ..@with_factors_of(way), is_chosen: @suggestions(matrix).first() != way }
 }
 
-// If the student changed either factor, both are kept. Otherwise they're suggested afresh.
+fn Draft.with_factors_of(self, way: Suggestion) -> Draft {
+  Draft { ..self, own_factor: "{way.own_factor}", factor: "{way.factor}" }
+}
+
+// If the student chose either factor, both are kept. Otherwise they're suggested afresh.
 pub fn Draft.with_rows(self, matrix: Matrix, source: Size, target: Size) -> Draft {
-  is_untouched = self == Draft(matrix, @kind, @source, @target)
-  if is_untouched { Draft(matrix, @kind, source, target) } else { Draft { ..self, source, target } }
+  claim result.kind == @kind and result.source == source and result.target == target
+  claim result.is_chosen == @is_chosen
+  claim if @is_chosen {
+    result.own_factor == @own_factor and result.factor == @factor
+  }
+
+  if @is_chosen { Draft { ..self, source, target } } else { Draft(matrix, @kind, source, target) }
 }
 
 pub fn Draft.suggestions(self, matrix: Matrix) -> List<Suggestion> {

@@ -123,11 +123,11 @@ test "factors that the student chose stay, and the others follow the rows" (
     match deed {
       :suggest(place) => {
         way = plan.suggestions(rows).get(place % 3) else continue
-        plan = plan.with_suggestion(way)
+        plan = plan.with_suggestion(rows, way)
         chosen = if place % 3 == 0 { none } else { ("{way.own_factor}", "{way.factor}") }
       }
       :retype(factor) => {
-        plan = Draft { ..plan, factor: "{factor}", is_typed: true }
+        plan = Draft { ..plan, factor: "{factor}", is_chosen: true }
         chosen = (plan.own_factor, plan.factor)
       }
       :choose_rows(source, target) => plan = plan.with_rows(rows, source % 3, target % 3)
