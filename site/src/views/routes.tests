@@ -1,5 +1,5 @@
 import test_tabs { BrowserTab, css, open_tab }
-import ../helpers { equations, step, symbols }
+import ../helpers { check_working, equations, step, symbols }
 
 with test_tabs
 
@@ -54,4 +54,66 @@ test "making the same two moves again doesn't add the same route again" {
   // There's the method's route, the one with both moves, and the one with just the first.
   expect tab.count(css(".routes .name")) == 3
   expect tab.texts(css(".routes .name[aria-pressed=true] strong")) == ["Your route 1"]
+}
+
+// Goes back to the start, and makes this kind of move as it's first set up.
+fn start_with(tab: BrowserTab, kind: Str) {
+  tab.press("r")
+  for label in ["Make my own move", kind, "Make this move"] { tab.click(label) }
+}
+
+fn start_with_reversed_swap(tab: BrowserTab) {
+  tab.press("r")
+  for label in ["Make my own move", "Swap"] { tab.click(label) }
+  tab.type("Row to use", "row 2")
+  tab.type("Row to change", "row 1")
+  tab.click("Make this move")
+}
+
+fn my_routes(tab: BrowserTab) -> List<Text> { tab.texts(css(".routes .yours .name")) }
+
+fn is_on_first_route(tab: BrowserTab) -> Bool {
+  tab.texts(css(".routes [aria-pressed=true] strong")) == ["Your route 1"]
+    and step(tab) == "Step 1 of 3"
+    and symbols(tab, "#row-2 .entry") == ["0", "−10", "−16"]
+}
+
+test "an Add and its Combine are one route, and so is a swap either way round" {
+  (first, second) = each(("Combine", "Add"), ("Add", "Combine"))
+  tab = open_tab("/#1_3_7~3_-1_5.0_0.0")
+  for kind in [first, second] { start_with(tab, kind) }
+  expect my_routes(tab) == ["Your route 1 3 moves"] and is_on_first_route(tab)
+  check_working(tab, "1 3 7; 3 -1 5 → 1 3 7; 0 -10 -16")
+  expect my_routes(tab) == ["Your route 1 3 moves"] and is_on_first_route(tab)
+  start_with(tab, "Swap")
+  start_with_reversed_swap(tab)
+  expect my_routes(tab) == ["Your route 1 3 moves", "Your route 2 5 moves"]
+}
+
+test "a swap keeps its wording, and is found again by checked working or by Undo" {
+  tab = open_tab("/#1_3_7~3_-1_5.0_0.0")
+  start_with_reversed_swap(tab)
+  if each(true, false) {
+    check_working(tab, "1 3 7; 3 -1 5 → 3 -1 5; 1 3 7")
+  } else {
+    tab.click("Erase route 1")
+    start_with(tab, "Swap")
+    tab.click("Undo")
+  }
+
+  expect my_routes(tab) == ["Your route 1 5 moves"]
+  expect symbols(tab, ".journal .formula") == ["R₂↔R₁"]
+}
+
+test "an old link with a Combine by 1 opens, and its Add adds no route" {
+  tab = open_tab("/#1_3_7~3_-1_5.1_1.0.1~0_combine_0_1_1_-3")
+  expect is_on_first_route(tab)
+  start_with(tab, "Add")
+  expect my_routes(tab).size == 1 and is_on_first_route(tab)
+}
+
+test "an old link that has a route twice opens at the same step and matrix" {
+  tab = open_tab("/#1_3_7~3_-1_5.2_1.0.1~0_combine_0_1_1_-3.1~0_add_0_1_-3")
+  expect step(tab) == "Step 1 of 3" and symbols(tab, "#row-2 .entry") == ["0", "−10", "−16"]
+  expect my_routes(tab) == ["Your route 1 3 moves", "Your route 2 3 moves"]
 }
