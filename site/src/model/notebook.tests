@@ -96,3 +96,56 @@ test "following the moves that were played, or no moves, adds no route" {
   book.follow(book.route().up_to(count))
   expect book.attempts.size == 2 and book.chosen == count and book.position == count
 }
+
+// Every move on three rows whose factors are 1 or −1, and which changes something.
+fn small_moves() -> List<Move> {
+  var moves = List<Move>()
+  signs = [Fraction(1), Fraction(-1)]
+  for target in 0..3 {
+    moves.push(:scale(target, Fraction(-1)))
+    for source in 0..3 {
+      if source == target { continue }
+      moves.push(:swap(source, target))
+      for factor in signs {
+        moves.push(:add(source, target, factor))
+        for own_factor in signs { moves.push(:combine(source, target, own_factor, factor)) }
+      }
+    }
+  }
+
+  moves
+}
+
+type Arrival = played | checked | undone
+
+// These rows are independent, so two moves make the same matrix only if they always would.
+test "two moves share a route just when they do the same thing, however the second arrives" {
+  arrival = each(Arrival.all)
+  blank = Notebook(matrix_of("1 0 0; 0 1 0; 0 0 1"))
+  for first in small_moves() {
+    for second in small_moves() {
+      var book = copy blank, other = copy blank
+      book.play(first)
+      other.play(second)
+      is_same = book.matrix() == other.matrix()
+      book.go_to(1, 0)
+      match arrival {
+        :played => book.play(second)
+        :checked => book.follow(other.route().up_to(1))
+        :undone => book.take_in(other)
+      }
+
+      expect book.attempts.size == if is_same { 2 } else { 3 }
+      expect book.attempts[1].route.steps[0].move == first
+      if arrival != :undone {
+        expect book.chosen == book.attempts.size - 1 and book.position == 1
+      }
+    }
+  }
+}
+
+test "the student's route stands apart from the method's, even with the same moves" {
+  var book = fresh()
+  book.play(each(Move.swap(0, 1), Move.swap(1, 0)))
+  expect book.chosen == 1 and book.route().matrices == book.attempts[0].route.matrices
+}
