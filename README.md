@@ -13,6 +13,8 @@ step, and Gauss-Jordan elimination finishes from wherever you leave off.
   does the same without a pointer, and `?` lists the keys.
 - **Combine two rows** in one move, such as R₂ ← 2R₂ − 3R₁, to keep to whole numbers.
 - **Compare routes.** A map shows where each of yours branched off, and how many moves it takes.
+  Making the same moves again goes to the route that you have already. A swap is the same move
+  whichever row is named first, and a Combine whose first factor is 1 is the same as that Add.
 - **Read the result:** one solution, a family whose free variables you can slide, or a contradiction
   added up from the original rows.
 - **Check your working.** Type the matrices that you wrote on paper, and the page finds the first
@@ -100,12 +102,12 @@ step is written once you've reached it. The proofs build on the claims of Stet's
 | A move's working has the equations that the move makes, and the multiples of rows that they come from. | model/commentary.stet |
 | The move that you set up is allowed just when it's legal, and has the kind, the rows and the factors that you gave, as those were read. | model/draft.stet |
 | Factors that are marked as your choice stay, however often you choose other rows in the form. | model/draft.stet |
-| Your move is recorded as yours, after the steps that led to it. It changes no route but the one that you end up on. | model/notebook.stet |
+| Your move is recorded as yours, after the steps that led to it. They're written as they were made, unless a route already had the same moves. It changes no route but the one that you end up on. | model/notebook.stet |
 | Within a notebook, nothing but erasing loses a written step, and nothing changes the system or the method's own route. | model/notebook.stet |
 | Going to a step changes no route's moves. Erasing removes just that route, and keeps your place unless you were on it. | model/notebook.stet |
 | A route from a link is either refused, or added with every one of its moves. The other routes are left alone. | model/notebook.stet |
-| No route is listed twice, unless the notebook came from a link that has it twice. | model/notebook.stet |
-| Merging two notebooks on one system, as Undo does, keeps every written step of both. | model/notebook.stet |
+| No route is listed twice, even with a swap's rows the other way round or an Add made as a Combine, unless the notebook came from a link that has it twice. | math/move.stet, math/route.stet, model/notebook.stet |
+| Merging two notebooks on one system, as Undo does, keeps every written step of both, though a route that both have keeps just one wording. | model/notebook.stet |
 | A matrix of your working is called right just when legal moves lead to it from the one before. The slip is the first that isn't, and comes with the one before it. | math/bridge.stet, model/review.stet |
 | A row of the slip is marked just when it isn't a sum of multiples of the previous matrix's rows. | math/span.stet, model/review.stet |
 | Your checked route passes through each right matrix, exactly and in order, by moves that are recorded as yours. The notebook opens at the last of them, and the route ends at the same reduced matrix as every other. | model/review.stet, model/notebook.stet |
@@ -142,7 +144,8 @@ others have fractions and decimals of up to 12 digits, with rows that depend on 
 - Which pivot the method picks, the suggestions for Add and Multiply, and the reason for a refusal.
 - Putting a suggestion's factors in the form, and marking typed ones or a later suggestion's as your
   choice.
-- Whether your move starts a new route or carries on with the one that you're on.
+- Whether your move starts a new route or carries on with the one that you're on, and that moves which
+  do different things are never taken for the same.
 - That a saved link is accepted, and gives back the same notebook. Its moves go through the proved
   rules.
 - That Undo is offered whenever a button or a check puts your work away, and that it's given the
@@ -189,8 +192,8 @@ others have fractions and decimals of up to 12 digits, with rows that depend on 
 - A factor that you've typed is kept when you choose other rows, but not another kind of move. So is
   any suggestion but the first. Clicking the first lets the factors follow the rows again. Dragging
   or clicking other rows of the matrix begins a new move, with its own first suggestion.
-- A Combine whose first factor is 1 has the same formula as an Add. It's still recorded as a Combine,
-  so making each of them at the same step gives two routes.
+- A route keeps the wording that its moves were first made in. A route of yours stands apart from the
+  method's own, even with the same moves. A link that has a route twice still lists it twice.
 - The arrow keys step through the route, unless you've tabbed to something that uses them: a field,
   a slider, the planes, or anything that's wide enough to scroll.
 
@@ -211,4 +214,5 @@ extra/code_view's field, whose line numbers the messages refer to. It leaves out
 
 In site/src, math/ has the mathematics, and model/ has the notebook and its wording. Each keeps its
 longer proofs in proofs/. geometry/ has the picture's shapes. None of those has a var or a view.
-desk.stet holds the notebook that's open, and app.stet and views/ draw it.
+desk.stet holds the notebook that's open, and app.stet and views/ draw it. test/ has a script for
+what a page test can't see, which needs Node and `chromium` on the PATH.

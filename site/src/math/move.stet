@@ -41,6 +41,22 @@ pub fn Move.refusal(self, height: Size) -> Refusal? {
   }
 }
 
+// Some moves can be written in two ways, and this is the same for both.
+pub fn Move.plainest(self) -> Move {
+  match self {
+    :swap(first, second) if first > second => :swap(second, first)
+    :combine(source, target, own_factor, factor) if own_factor.is_one() =>
+      :add(source, target, factor)
+    else => self
+  }
+}
+
+pub proof fn same_moves(row: Size, other: Size, one: Fraction, factor: Fraction) {
+  require one.value() == whole(1)
+  claim Move.swap(row, other).plainest() == Move.swap(other, row).plainest()
+  claim Move.combine(row, other, one, factor).plainest() == Move.add(row, other, factor).plainest()
+}
+
 // The move that undoes this one.
 pub fn Move.inverse(self) -> Move {
   proved require if self is :scale(_, factor) | :combine(_, _, factor, _) { not factor.is_zero() }

@@ -9,6 +9,11 @@ pub data Pivot { row: Size, column: Size }
 pub type Author = student | method(Pivot)
 pub data Step { move: Move, author: Author }
 
+// Whether they have the same author and the same move, however that's written.
+pub fn Step.is_same_as(self, other: Step) -> Bool {
+  @author == other.author and @move.plainest() == other.move.plainest()
+}
+
 pub type Route { pub readonly matrices: List<Matrix>, pub readonly steps: List<Step> }
   claim @matrices.size == @steps.size + 1
   claim every i in 0..@steps.size { is_move(@matrices[i], @steps[i].move, @matrices[i + 1]) }
@@ -23,6 +28,17 @@ pub fn Route.new(start: Matrix) -> Route {
 pub fn Route.start(self) -> read Matrix { @matrices[0] }
 
 pub fn Route.end(self) -> read Matrix { @matrices[@steps.size] }
+
+pub fn Route.is_same_as(self, other: Route) -> Bool {
+  claim result == (@retraces(other) and other.retraces(self))
+
+  if @matrices != other.matrices { return false }
+  for i, step in @steps {
+    if not step.is_same_as(other.steps[i]) { return false }
+  }
+
+  true
+}
 
 pub fn Route.push(edit self, move: Move, author: Author) {
   proved require move.is_legal(@end().height())
@@ -79,6 +95,13 @@ pub spec fn leads_to(from: Matrix, to: Matrix) -> Bool {
 pub spec fn Route.continues(self, earlier: Route) -> Bool {
   earlier.steps.size <= @steps.size
     and (every i in 0..earlier.steps.size { @steps[i] == earlier.steps[i] })
+    and every i in 0..earlier.matrices.size { @matrices[i] == earlier.matrices[i] }
+}
+
+// This is like `continues`, but a move may be written another way.
+pub spec fn Route.retraces(self, earlier: Route) -> Bool {
+  earlier.steps.size <= @steps.size
+    and (every i in 0..earlier.steps.size { @steps[i].is_same_as(earlier.steps[i]) })
     and every i in 0..earlier.matrices.size { @matrices[i] == earlier.matrices[i] }
 }
 

@@ -25,6 +25,6 @@ pub fn lanes_of(attempts: [Attempt]) -> List<List<Size>> {
 
 fn shared_steps(a: [Step], b: [Step]) -> Size {
   var count: Size = 0
-  while count < min(a.size, b.size) and a[count] == b[count] { count += 1 }
+  while count < min(a.size, b.size) and a[count].is_same_as(b[count]) { count += 1 }
   count
 }

@@ -37,7 +37,9 @@ pub type Notebook {
 
 pub spec fn are_distinct(attempts: [Attempt]) -> Bool {
   every later in 0..attempts.size {
-    every earlier in 0..later { attempts[earlier].route != attempts[later].route }
+    every earlier in 0..later {
+      not attempts[earlier].route.is_same_as(attempts[later].route)
+    }
   }
 }
 
@@ -108,6 +110,12 @@ pub fn Notebook.play(edit self, move: Move) {
     @position == old @position + 1 and takes_over((old self).route(), old @position, move, @route())
   }
 
+  // Only a route that was there already can have any of those moves written another way.
+  claim if succeeds and every earlier in old @attempts { earlier.route != @route() } {
+    @route().steps[..@position]
+      == (old self).route().steps[..old @position] + [Step { move, author: :student }]
+  }
+
   // It's on a new route, or on the same one, unless another already had it.
   claim @attempts.size == max(old @attempts.size, @chosen + 1) and @chosen <= old @attempts.size
   claim every i, earlier in old @attempts {
@@ -123,7 +131,7 @@ pub fn Notebook.play(edit self, move: Move) {
   proof every_route_ends_at_the_same_matrix(detour, @route())
   is_still_writing = @chosen > 0 and @position == @attempts[@chosen].written and not @is_at_end()
   position = @position + 1
-  if @attempts.find_where(attempt => attempt.route == detour) is some(same) {
+  if @attempts.find_where(attempt => attempt.route.is_same_as(detour)) is some(same) {
     @go_to(same, position)
   } else if is_still_writing {
     @attempts[@chosen] = Attempt { route: detour, written: position }
@@ -137,7 +145,8 @@ pub fn Notebook.play(edit self, move: Move) {
 // Lets the method finish these moves of the student's, and goes to the step where they leave off.
 pub fn Notebook.follow(edit self, begun: Route) {
   require begun.start() == @system()
-  claim @route().continues(begun) and @position == begun.steps.size
+  claim @route().retraces(begun) and @position == begun.steps.size
+  claim @route().continues(begun) or @chosen < old @attempts.size
 
   // Every route stays as it was, and there's one more at most. With no moves, there's no more.
   claim every i, earlier in old @attempts { @attempts[i].route == earlier.route }
@@ -208,10 +217,11 @@ fn Notebook.include(edit self, extra: Attempt) -> Size {
   proved require extra.route.start() == @system() and extra.route.end() == @attempts[0].route.end()
   claim @chosen == old @chosen and @position == old @position
   claim includes(@attempts, extra)
-  claim result < @attempts.size <= old @attempts.size + 1 and @attempts[result].route == extra.route
+  claim result < @attempts.size <= old @attempts.size + 1
+    and @attempts[result].route.is_same_as(extra.route)
   claim every i, earlier in old @attempts { @attempts[i].route == earlier.route }
 
-  if @attempts.find_where(attempt => attempt.route == extra.route) is some(same) {
+  if @attempts.find_where(attempt => attempt.route.is_same_as(extra.route)) is some(same) {
     @attempts[same].written = max(@attempts[same].written, extra.written)
     same
   } else {
@@ -222,7 +232,7 @@ fn Notebook.include(edit self, extra: Attempt) -> Size {
 
 pub spec fn includes(attempts: [Attempt], wanted: Attempt) -> Bool {
   any attempt in attempts {
-    attempt.route == wanted.route and attempt.written >= wanted.written
+    attempt.route.is_same_as(wanted.route) and attempt.written >= wanted.written
   }
 }
 
@@ -244,8 +254,8 @@ pub fn Notebook.erase(edit self, attempt: Size) {
 pub spec fn takes_over(from: Route, position: Size, move: Move, detour: Route) -> Bool {
   position <= from.steps.size
     and position < detour.steps.size
-    and detour.steps[position] == Step { move, author: :student }
-    and every step in 0..position { detour.steps[step] == from.steps[step] }
+    and detour.steps[position].is_same_as(Step { move, author: :student })
+    and every step in 0..position { detour.steps[step].is_same_as(from.steps[step]) }
 }
 
 fn take_over(from: Route, position: Size, move: Move) -> Route {
@@ -253,7 +263,7 @@ fn take_over(from: Route, position: Size, move: Move) -> Route {
   claim succeeds == move.is_legal(from.start().height())
   claim if succeeds {
     result.start() == from.start()
-      and takes_over(from, position, move, result)
+      and result.steps == from.steps[..position] + [Step { move, author: :student }]
       and is_move(from.matrices[position], move, result.matrices[position + 1])
   }
 
