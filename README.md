@@ -144,8 +144,8 @@ others have fractions and decimals of up to 12 digits, with rows that depend on 
 - Which pivot the method picks, the suggestions for Add and Multiply, and the reason for a refusal.
 - Putting a suggestion's factors in the form, and marking typed ones or a later suggestion's as your
   choice.
-- Whether your move starts a new route or carries on with the one that you're on, and that moves which
-  do different things are never taken for the same.
+- Whether your move starts a new route or carries on with the one that you're on, and that moves
+  which do different things are never taken for the same.
 - That a saved link is accepted, and gives back the same notebook. Its moves go through the proved
   rules.
 - That Undo is offered whenever a button or a check puts your work away, and that it's given the
@@ -192,8 +192,8 @@ others have fractions and decimals of up to 12 digits, with rows that depend on 
 - A factor that you've typed is kept when you choose other rows, but not another kind of move. So is
   any suggestion but the first. Clicking the first lets the factors follow the rows again. Dragging
   or clicking other rows of the matrix begins a new move, with its own first suggestion.
-- A route keeps the wording that its moves were first made in. A route of yours stands apart from the
-  method's own, even with the same moves. A link that has a route twice still lists it twice.
+- A route keeps the wording that its moves were first made in. A route of yours stands apart from
+  the method's own, even with the same moves. A link that has a route twice lists it twice.
 - The arrow keys step through the route, unless you've tabbed to something that uses them: a field,
   a slider, the planes, or anything that's wide enough to scroll.
 
