@@ -78,6 +78,15 @@ It's written in Stet, whose pages are experimental, and has only been tried in C
   about 2 seconds. Filling in moves between the largest matrices of 12-digit fractions takes from 1
   to 10 seconds for each. The worst case that's been tried took 3½ minutes, and its 1 MB link took 2
   minutes to open.
+- A double click on a route's ✕ erases two routes, since the next one moves up under the pointer.
+  Undo brings back only the second, but the browser's Back reaches both.
+- A factor's field takes 40 characters more than its longest suggestion has. A longer factor that
+  you paste is cut off without a word, and the move can be made with the number that's left.
+- A decimal of 12 places, such as `.333333333333`, can be refused for having too many digits. The
+  limit is on its fraction in lowest terms, whose denominator has 13.
+- With forced colors, as in a high-contrast theme, the map doesn't show which steps are written, and
+  the picture's legend loses its colors.
+- While an arrow key is held down, the address and "Copy link" can lag by half a second.
 
 ## The rules, and what's proved
 
