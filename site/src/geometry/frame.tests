@@ -1,10 +1,11 @@
-import ../math/helpers { Sample, finished }
+import ../math/helpers { Sample }
+import ../math/method { reduce }
 import ../math/numerals { parse }
 import ../math/outcome { outcome_of }
 
 test "each plane is in view, and at every step it passes through the solution" (sample: Sample) {
   system = Sample { ..sample, unknowns: min(sample.unknowns, 3) }.matrix()
-  worked = finished(system)
+  worked = reduce(system)
   answer = outcome_of(worked)
   view = Frame(system, answer)
   expect system.rows.filter_map(row => view.plane(row)).all(shown => shown.offset.abs() < 0.5)

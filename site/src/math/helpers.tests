@@ -2,10 +2,12 @@ import random { Rng }
 import ../model/grid { Side, max_side }
 import ./fraction { Fraction }
 import ./matrix { Matrix }
-import ./method { finish }
 import ./move { Move }
 import ./numerals
-import ./route { Route }
+
+// A system whose solution is (1, 2, 3), and the same one with its x column cleared.
+pub const textbook = "1 1 1 6; 2 3 1 11; 3 1 2 11"
+pub const x_cleared = "1 1 1 6; 0 1 -1 -1; 0 -2 -1 -7"
 
 // Reads a matrix such as "1 2 3; 4 5/2 6".
 pub fn matrix_of(text: Str) -> Matrix {
@@ -20,12 +22,6 @@ pub fn text_of(matrix: Matrix) -> Text {
 // In `working`, a semicolon stands for a new line, and → for a blank line.
 pub fn as_typed(working: Str) -> Text { working.replace("; ", "\n").replace(" → ", "\n\n") }
 
-pub fn finished(start: Matrix) -> Route {
-  var worked = Route(start)
-  finish(edit worked)
-  worked
-}
-
 pub type Small = Int where -2 <= it <= 3
 
 pub type Index = Int where 0 <= it < max_side
@@ -37,19 +33,22 @@ pub type Mix =
   | add(Index, Index, Small)
   | combine(Index, Index, Small, Small)
 
+// The move may not be legal. The factor that multiplies the row to change is a number of `unit`s.
+pub fn Mix.move(self, height: Size, unit: Fraction = Fraction(1)) -> Move {
+  match self {
+    :swap(first, second) => :swap(first % height, second % height)
+    :scale(row, factor) => :scale(row % height, unit.times(Fraction(factor)))
+    :add(source, target, factor) => :add(source % height, target % height, Fraction(factor))
+    :combine(source, target, own_factor, factor) =>
+      :combine(source % height, target % height, unit.times(Fraction(own_factor)), Fraction(factor))
+  }
+}
+
 // Makes those of the moves that are legal.
 pub fn mixed(start: Matrix, mixes: [Mix]) -> Matrix {
   var matrix = start
-  height = start.height()
   for mix in mixes {
-    move: Move = match mix {
-      :swap(first, second) => :swap(first % height, second % height)
-      :scale(row, factor) => :scale(row % height, Fraction(factor))
-      :add(source, target, factor) => :add(source % height, target % height, Fraction(factor))
-      :combine(source, target, own_factor, factor) =>
-        :combine(source % height, target % height, Fraction(own_factor), Fraction(factor))
-    }
-
+    move = mix.move(start.height())
     if move.refusal(matrix.height()) is none { matrix = matrix.after(move) }
   }
 

@@ -1,7 +1,7 @@
 import ./fraction { Fraction }
-import ./helpers { Sample, finished, matrix_of, text_of }
+import ./helpers { Sample, matrix_of, text_of }
 
-fn reduced(text: Str) -> Text { text_of(finished(matrix_of(text)).end()) }
+fn reduced(text: Str) -> Text { text_of(reduce(matrix_of(text)).end()) }
 
 expect reduced("2 1 -1 8; -3 -1 2 -11; -2 1 2 -3") == "1 0 0 2; 0 1 0 3; 0 0 1 -1"
 expect reduced("0 2 4 1; 0 1 2 1/2") == "0 1 2 1/2; 0 0 0 0"
@@ -9,7 +9,7 @@ expect reduced("1 1 2; 2 2 7") == "1 1 0; 0 0 1"
 expect reduced("0 0; 0 0") == "0 0; 0 0"
 
 test "a row with a 1 is swapped up to be the pivot" {
-  steps = finished(matrix_of("3 1 5; 1 1 3")).steps
+  steps = reduce(matrix_of("3 1 5; 1 1 3")).steps
   expect steps.map(step => step.move) == [
     :swap(0, 1),
     :add(0, 1, Fraction(-3)),
@@ -20,8 +20,8 @@ test "a row with a 1 is swapped up to be the pivot" {
 }
 
 test "starting again from partway makes the same remaining moves" (sample: Sample) {
-  whole_route = finished(sample.matrix())
+  whole_route = reduce(sample.matrix())
   for done, partway in whole_route.matrices {
-    expect finished(partway).steps == whole_route.steps[done..]
+    expect reduce(partway).steps == whole_route.steps[done..]
   }
 }

@@ -1,6 +1,7 @@
-import ./helpers { finished, long_system, matrix_of }
+import ./helpers { long_system, matrix_of }
+import ./method { reduce }
 
-fn solve(text: Str) -> Outcome { outcome_of(finished(matrix_of(text))) }
+fn solve(text: Str) -> Outcome { outcome_of(reduce(matrix_of(text))) }
 
 fn numbers(text: Str) -> List<Fraction> { matrix_of(text).rows[0] }
 
@@ -19,9 +20,9 @@ test "a free variable can come before a pivot, or between two" {
 }
 
 test "the drawn systems of the largest size have every kind of outcome" {
-  var singles = 0, families = 0, impossible = 0, sums = 0
+  var singles = 0, families = 0, impossible = 0
   for seed in 0..40 {
-    match outcome_of(finished(long_system(6, 6, seed))) {
+    match outcome_of(reduce(long_system(6, 6, seed))) {
       :single(_) => singles += 1
       :family(_, _) => families += 1
       :impossible => impossible += 1

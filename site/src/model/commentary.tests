@@ -1,8 +1,9 @@
-import ../math/helpers { finished, matrix_of }
+import ../math/helpers { matrix_of }
+import ../math/method { reduce }
 import ./notation { equation_text, sum_text }
 
 fn narration(system: Str) -> List<Text> {
-  worked = finished(matrix_of(system))
+  worked = reduce(matrix_of(system))
   var sentences = List<Text>()
   for i, step in worked.steps {
     :method(pivot) = step.author else panic("only the method has moved")

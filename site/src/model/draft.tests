@@ -1,4 +1,5 @@
-import ../math/helpers { Index, Sample, Small, finished, matrix_of, text_of }
+import ../math/helpers { Index, Sample, Small, matrix_of, text_of }
+import ../math/method { reduce }
 import ./notation { move_text }
 
 fn offered(kind: Kind, system: Str) -> List<Text> {
@@ -37,7 +38,7 @@ test "every factor that's suggested is allowed, and does what its label says" (
   sample: Sample,
   picks: [u8; 3],
 ) {
-  stages = finished(sample.matrix()).matrices
+  stages = reduce(sample.matrix()).matrices
   before = stages[Int(picks[0]) % stages.size]
   (source, target) = (Int(picks[1]) % sample.height, Int(picks[2]) % sample.height)
   plan = Draft(before, if source == target { :scale } else { :add }, source, target)
@@ -86,7 +87,7 @@ test "every Combine that's suggested clears its unknown, with whole factors that
   sample: Sample,
   picks: [u8; 3],
 ) {
-  stages = finished(sample.matrix()).matrices
+  stages = reduce(sample.matrix()).matrices
   (source, target) = (Int(picks[1]) % sample.height, Int(picks[2]) % sample.height)
   if source == target { return }
   for before in [stages[0], stages[Int(picks[0]) % stages.size]] {

@@ -1,44 +1,24 @@
 import tasks
 import ../math/fraction { Fraction }
-import ../math/helpers { Sample, Small, long_system, matrix_of, text_of }
+import ../math/helpers { Index, Mix, Sample, long_system, matrix_of, text_of }
 import ./review { Review }
 
-type Index = Int where 0 <= it < max_side
 type Position = Int where 0 <= it <= 40
 
-type Deed =
-  | visit(Index, Position)
-  | finish
-  | swap(Index, Index)
-  | scale(Index, Small)
-  | add(Index, Index, Small)
-  | add_long(Index, Index)
-  | combine(Index, Index, Small, Small)
-  | erase
+type Deed = visit(Index, Position) | finish | play(Mix) | add_long(Index, Index) | erase
 
-test "any notebook reads back from its link" (sample: Sample, deeds: [Deed; 8]) {
+test "any notebook reads back from its link" (sample: Sample, deeds: [Deed; 13]) {
   var book = Notebook(sample.matrix())
   (third, height) = (Fraction(3).reciprocal(), sample.height)
   for deed in deeds {
     match deed {
       :visit(attempt, position) => book.go_to(attempt % book.attempts.size, position)
       :finish => book.go_to(book.chosen, book.length())
-      :swap(first, second) => try_move(edit book, :swap(first % height, second % height))
-      :scale(row, factor) =>
-        try_move(edit book, :scale(row % height, third.times(Fraction(factor))))
-      :add(source, target, factor) =>
-        try_move(edit book, :add(source % height, target % height, Fraction(factor)))
+      :play(mix) => try_move(edit book, mix.move(height, unit: third))
       :add_long(source, target) => {
         // Like a factor that the page suggests, this can be far longer than an entry may be.
         factor = book.matrix().rows[target % height][sample.unknowns]
         try_move(edit book, :add(source % height, target % height, factor))
-      }
-      :combine(source, target, thirds, factor) => {
-        own_factor = third.times(Fraction(thirds))
-        try_move(
-          edit book,
-          :combine(source % height, target % height, own_factor, Fraction(factor)),
-        )
       }
       :erase => if book.attempts.size > 1 { book.erase(1) }
     }

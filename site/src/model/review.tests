@@ -1,22 +1,19 @@
 import ../math/fraction { Fraction }
-import ../math/helpers { Index, Mix, Sample, Small, as_typed, mixed }
+import ../math/helpers { Index, Mix, Sample, Small, as_typed, mixed, textbook, x_cleared }
 import ../math/matrix { Row }
 import ./transcript
-
-const system = "1 1 1 6; 2 3 1 11; 3 1 2 11"
-const cleared = "1 1 1 6; 0 1 -1 -1; 0 -2 -1 -7"
 
 fn review_of(working: Str) -> Review { Review(transcript.parse(as_typed(working))) }
 
 test "checking stops at the first slip, even if the next matrix follows from it" {
   review = review_of(
-    "{system} → {cleared} → 1 1 1 6; 0 1 -1 -1; 0 0 -3 -5 → 1 1 1 6; 0 1 -1 -1; 0 0 1 5/3"
+    "{textbook} → {x_cleared} → 1 1 1 6; 0 1 -1 -1; 0 0 -3 -5 → 1 1 1 6; 0 1 -1 -1; 0 0 1 5/3"
   )
   expect review.stops == [0, 2] and review.slip?.marked == [2]
 }
 
 test "every row that can't be made is marked, and no row is when an equation is lost" {
-  expect review_of("{system} → 1 1 1 6; 0 1 -1 1; 0 -2 1 -7").slip?.marked == [1, 2]
+  expect review_of("{textbook} → 1 1 1 6; 0 1 -1 1; 0 -2 1 -7").slip?.marked == [1, 2]
   expect review_of("1 2 3; 2 4 6 → 1 2 3; 0 0 1").slip?.marked == [1]
   expect review_of("1 1 3; 1 -1 1 → {each("0 2 2; 0 -2 -2", "1 1 3; 0 0 0")}").slip?.marked == []
 }
@@ -24,7 +21,7 @@ test "every row that can't be made is marked, and no row is when an equation is 
 test "a repeated matrix adds no move, and nor does a lone one" {
   review = review_of("2 3 7; 3 -1 5 → 2 3 7; 0 -11 -11 → 2 3 7; 0 -11 -11 → 1 0 2; 0 1 1")
   expect review.stops == [0, 1, 1, 4] and review.filled_in == [4] and review.slip is none
-  expect review_of(system).stops == [0]
+  expect review_of(textbook).stops == [0]
 }
 
 // This model counts independent rows by cross-multiplying, and shares only fractions with the code.

@@ -1,12 +1,11 @@
 import random
 import test_tabs { BrowserTab, css, open_tab, role }
 import ../helpers { check_working, equations, step, symbols }
-import ../math/helpers as math { as_typed }
+import ../math/helpers as math { as_typed, textbook, x_cleared }
 
 with test_tabs
 
-const system = "1 1 1 6; 2 3 1 11; 3 1 2 11"
-const working = "{system} → 1 1 1 6; 0 1 -1 -1; 0 -2 -1 -7 → 1 1 1 6; 0 1 -1 -1; 0 0 -3 -9"
+const working = "{textbook} → {x_cleared} → 1 1 1 6; 0 1 -1 -1; 0 0 -3 -9"
 
 fn routes(tab: BrowserTab) -> Int { tab.count(css(".routes li")) }
 
@@ -56,10 +55,10 @@ test "working on another system replaces the notebook, and Undo or Back brings i
 
 test "working on the open system keeps its routes, even if it's a lone matrix" {
   tab = open_tab("/")
-  check_working(tab, system)
+  check_working(tab, textbook)
   expect step(tab).starts_with("Step 0 of") and routes(tab) == 1
   swap_rows(tab)
-  check_working(tab, system)
+  check_working(tab, textbook)
   expect step(tab).starts_with("Step 0 of") and routes(tab) == 2
   check_working(tab, working)
   expect step(tab) == "Step 3 of 7" and routes(tab) == 3 and not tab.is_visible("Undo")

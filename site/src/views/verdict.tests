@@ -1,10 +1,8 @@
 import test_tabs { BrowserTab, css, open_tab }
 import ../helpers { check_working, step, symbols }
+import ../math/helpers as math { textbook, x_cleared }
 
 with test_tabs
-
-const system = "1 1 1 6; 2 3 1 11; 3 1 2 11"
-const cleared = "1 1 1 6; 0 1 -1 -1; 0 -2 -1 -7"
 
 fn after_checking(working: Str) -> BrowserTab {
   tab = open_tab("/")
@@ -22,7 +20,7 @@ fn answer(tab: BrowserTab) -> Text {
 }
 
 test "working that's all right is told how many moves are left" {
-  tab = after_checking("{system} → {cleared} → 1 1 1 6; 0 1 -1 -1; 0 0 -3 -9")
+  tab = after_checking("{textbook} → {x_cleared} → 1 1 1 6; 0 1 -1 -1; 0 0 -3 -9")
   expect tab.is_focused(css(".verdict"))
   tab.press("right")
   expect verdict(tab)
@@ -31,7 +29,7 @@ test "working that's all right is told how many moves are left" {
 
 test "the first slip is shown with the matrix before it, and later ones get no verdict" {
   tab = after_checking(
-    "{system} → {cleared} → 1 1 1 6; 0 1 -1 -1; 0 0 -3 -5 → 1 1 1 6; 0 1 -1 -1; 0 0 1 5/3"
+    "{textbook} → {x_cleared} → 1 1 1 6; 0 1 -1 -1; 0 0 -3 -5 → 1 1 1 6; 0 1 -1 -1; 0 0 1 5/3"
   )
   expect verdict(tab) == [
     "The slip is in matrix 3",
@@ -44,7 +42,7 @@ test "the first slip is shown with the matrix before it, and later ones get no v
 }
 
 test "each wrong row is marked, and a slip in the second matrix adds no route" {
-  tab = after_checking("{system} → 1 1 1 6; 0 1 -1 1; 0 -2 1 -7")
+  tab = after_checking("{textbook} → 1 1 1 6; 0 1 -1 1; 0 -2 1 -7")
   expect verdict(tab)[0] == "The slip is in matrix 2" and marked(tab) == ["✗R₂", "✗R₃"]
   expect verdict(tab)[1].ends_with("gives −1 there, and not 1.")
   expect verdict(tab)[2].ends_with("gives −1 there, and not −7.")
