@@ -1,11 +1,12 @@
 import test_tabs { BrowserTab, css, open_tab }
-import ./helpers { enter, equations, step }
+import ./helpers { enter, equations, fragment_of, make_move, saved, step }
 
 with test_tabs
 
 fn after_a_swap() -> BrowserTab {
   tab = open_tab("/")
-  for label in ["Two lines", "Make my own move", "Swap", "Make this move"] { tab.click(label) }
+  tab.click("Two lines")
+  make_move(tab, "Swap")
   tab
 }
 
@@ -25,7 +26,7 @@ test "the work survives a reload" {
 test "a copied link opens the same notebook in another browser" {
   tab = after_a_swap()
   tab.click("Copy link")
-  (_, some(fragment)) = (try tab.copied()).cut('#') else panic("the link has no notebook")
+  fragment = fragment_of(try tab.copied())
   expect shows_the_swap(open_tab("/#{fragment}", browser: "friend"))
 }
 
@@ -74,11 +75,6 @@ fn has_the_work_of(tab: BrowserTab, earlier: Notebook) -> Bool {
         and kept.route.steps[..was.written] == was.route.steps[..was.written]
     )
   )
-}
-
-fn saved(tab: BrowserTab) -> Notebook {
-  (_, some(fragment)) = tab.address().cut('#') else panic("nothing has been saved")
-  link.decode(fragment.replace("%2F", "/")) else panic("the page wrote a damaged link")
 }
 
 table Deed    | labels: List<Text> {

@@ -1,7 +1,9 @@
 // What the page tests share.
 import test_tabs { BrowserTab, css }
 import ./math/helpers as math { as_typed }
+import ./model/link
 import ./model/notation { unknown_names }
+import ./model/notebook { Notebook }
 
 // Spaces are left out, since where they fall between typeset pieces depends on the layout.
 pub fn symbols(tab: BrowserTab, selector: Str) -> List<Text> {
@@ -11,6 +13,26 @@ pub fn symbols(tab: BrowserTab, selector: Str) -> List<Text> {
 pub fn equations(tab: BrowserTab) -> List<Text> { symbols(tab, ".rows .equation") }
 
 pub fn step(tab: BrowserTab) -> Text { tab.texts(css(".bench h2")).join("") }
+
+// The part of an address that has the notebook.
+pub fn fragment_of(address: Str) -> Text {
+  address.cut('#').1 else panic("the address has no notebook")
+}
+
+pub fn saved(tab: BrowserTab) -> Notebook {
+  text = fragment_of(tab.address()).replace("%2F", "/")
+  link.decode(text) else panic("the page wrote a damaged link")
+}
+
+pub fn open_form(tab: BrowserTab, kind: Str) {
+  for label in ["Make my own move", kind] { tab.click(label) }
+}
+
+// Makes this kind of move as it's first set up, on rows 1 and 2.
+pub fn make_move(tab: BrowserTab, kind: Str) {
+  open_form(tab, kind)
+  tab.click("Make this move")
+}
 
 // Enters a system such as "1 2 3; 4 5 6" on a page that's showing three equations in three
 // unknowns.

@@ -1,7 +1,7 @@
 import random
 import test_tabs { BrowserTab, css, open_tab, role }
-import ../helpers { check_working, equations, step, symbols }
-import ../math/helpers as math { as_typed, textbook, x_cleared }
+import ../helpers { check_working, equations, make_move, saved, step, symbols }
+import ../math/helpers as math { as_typed, text_of, textbook, x_cleared }
 
 with test_tabs
 
@@ -14,10 +14,6 @@ fn text_in_box(tab: BrowserTab) -> Text {
   text = tab.value("Your matrices")
   tab.click("Close")
   text
-}
-
-fn swap_rows(tab: BrowserTab) {
-  for label in ["Make my own move", "Swap", "Make this move"] { tab.click(label) }
 }
 
 test "the right matrices become one route of the student's, which survives a reload" {
@@ -37,7 +33,7 @@ test "a checked route can be rewound, taken over and erased" {
   tab = open_tab("/")
   check_working(tab, working)
   tab.click("Back")
-  swap_rows(tab)
+  make_move(tab, "Swap")
   expect routes(tab) == 3
   tab.click("Erase route 1")
   expect routes(tab) == 2 and equations(tab) == ["y−z=−1", "x+y+z=6", "−2y−z=−7"]
@@ -45,7 +41,7 @@ test "a checked route can be rewound, taken over and erased" {
 
 test "working on another system replaces the notebook, and Undo or Back brings it back" {
   tab = open_tab("/")
-  swap_rows(tab)
+  make_move(tab, "Swap")
   before = tab.address()
   check_working(tab, working)
   expect equations(tab)[0] == "x+y+z=6"
@@ -57,7 +53,7 @@ test "working on the open system keeps its routes, even if it's a lone matrix" {
   tab = open_tab("/")
   check_working(tab, textbook)
   expect step(tab).starts_with("Step 0 of") and routes(tab) == 1
-  swap_rows(tab)
+  make_move(tab, "Swap")
   check_working(tab, textbook)
   expect step(tab).starts_with("Step 0 of") and routes(tab) == 2
   check_working(tab, working)
@@ -70,7 +66,7 @@ test "text that's refused stays to be mended, and changes nothing" {
     ("", "Line 1: The box is empty. Start with your system, a row to a line."),
   )
   tab = open_tab("/")
-  swap_rows(tab)
+  make_move(tab, "Swap")
   before = tab.address()
   check_working(tab, text)
   expect tab.texts(role(:alert)) == [message] and tab.is_focused("Your matrices")
@@ -125,10 +121,7 @@ test "going Back while the box is open leaves its text with the system that it w
 }
 
 // The open system, as the box would have it.
-fn open_system(tab: BrowserTab) -> Text {
-  (_, some(link)) = tab.address().cut('#') else panic("nothing has been saved")
-  link.cut('.').0.replace("_", " ").replace("~", "\n")
-}
+fn open_system(tab: BrowserTab) -> Text { as_typed(text_of(saved(tab).system())) }
 
 type Deed =
   | leave

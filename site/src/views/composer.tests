@@ -1,5 +1,5 @@
 import test_tabs { BrowserTab, css, open_tab, role, wait }
-import ../helpers { equations, step, symbols }
+import ../helpers { equations, make_move, open_form, step, symbols }
 import ../keys { commands }
 import ../model/examples { Example }
 
@@ -79,9 +79,9 @@ test "no key or button changes a typed factor, while the move is otherwise the s
 }
 
 test "rows can be swapped, and rewinding shows whose move it was" {
-  tab = composing()
-  tab.click("Swap")
-  tab.click("Make this move")
+  tab = open_tab("/")
+  tab.click("Two lines")
+  make_move(tab, "Swap")
   expect equations(tab) == ["4x−y=2", "2x+3y=7"]
   tab.click("Back")
   expect tab.is_visible("Your next move")
@@ -114,7 +114,7 @@ const factor_fields = ["Factor for the row to change", "Factor for the row to us
 // Sets out to change row 2 by using row 1, on a system that's written as it is in a link.
 fn combining(system: Str = "2_3_7~3_-1_5") -> BrowserTab {
   tab = open_tab("/#{system}.0_0.0")
-  for label in ["Make my own move", "Combine"] { tab.click(label) }
+  open_form(tab, "Combine")
   tab
 }
 
@@ -146,16 +146,11 @@ test "a Combine is one step, which can be reloaded, rewound and finished from" {
   expect symbols(tab, ".answer") == ["(x,y)=(2,1)"]
 }
 
-test "a Combine's form and working fit a phone" {
-  tab = combining()
+test "a Combine fits a phone, on every example and on a system that was entered" {
+  tab = open_tab("/#2_3_7~3_-1_5.0_0.0")
   tab.resize(390, 800)
-  expect not tab.overflows_horizontally(css("html, .composer, .prose, .segmented, .scroller"))
-}
-
-test "a Combine fits a phone on every example" {
-  tab = open_tab("/")
-  tab.resize(390, 800)
-  for label in [each(Example.all).title, "Make my own move", "Combine"] { tab.click(label) }
+  if each(true, false) { tab.click(each(Example.all).title) }
+  open_form(tab, "Combine")
   expect not tab.overflows_horizontally(css("html, .composer, .prose, .segmented, .scroller"))
 }
 
@@ -190,69 +185,46 @@ test "a Combine is refused if either factor is zero or isn't a number, or its ro
   expect step(tab) == "Step 0 of 4"
 }
 
-fn change_row_1_using_row_2(tab: BrowserTab) {
-  tab.type("Row to change", "row 1")
-  tab.type("Row to use", "row 2")
-}
+type Deed = click(Text) | type_first(Text) | type_second(Text)
 
-test "a Combine's factors follow the rows if they're left alone" {
-  tab = combining()
-  change_row_1_using_row_2(tab)
-  expect factors(tab) == ["3", "-2"]
-}
-
-test "both of a Combine's factors are kept if either was changed" {
-  tab = combining()
-  if each(true, false) { tab.type(each(factor_fields), "5") } else { tab.click("Clear y") }
-  chosen = factors(tab)
-  change_row_1_using_row_2(tab)
-  expect factors(tab) == chosen
-}
-
-// On the way, both rows are row 1, for which the suggestion is 1 and −1.
-test "typed factors are kept even where they happen to match a suggestion" {
-  tab = combining()
-  tab.type(factor_fields[0], "1")
-  tab.type(factor_fields[1], "-1")
-  change_row_1_using_row_2(tab)
-  expect factors(tab) == ["1", "-1"]
-}
-
-// Each is also the first suggestion for the rows that are passed on the way.
-test "a later suggestion's factors are kept even where they happen to match a first one" {
-  (system, kind, row, chosen, made) = each(
-    ("2_1_7~3_1_5", "Combine", 1, "1 -1", "−1 0 2"),
-    ("2_1_7~3_1_5", "Add", 1, "-1", "−1 0 2"),
-    ("1_1_1_6~2_3_1_11~3_1_2_11", "Combine", 3, "1 -3", "−3 −8 −1 −22"),
-  )
+// Does these in a Combine's form, and then chooses to change `row` by using row 2. It gives the
+// factors that the form has then, and the row that they make.
+fn after_choosing_rows(system: Str, deeds: [Deed], row: Int) -> Text {
   tab = combining(system)
-  for label in [kind, "Clear y"] { tab.click(label) }
-  tab.type("Row to change", "row {row}")
-  tab.type("Row to use", "row 2")
-  expect chosen == if kind == "Add" { tab.value("Factor") } else { factors(tab).join(" ") }
-  tab.click("Make this move")
-  expect symbols(tab, "#row-{row} .entry").join(" ") == made
-}
-
-test "after a later suggestion, the first or another kind of move lets the factors follow again" {
-  tab = combining("2_1_7~3_1_5")
-  tab.click("Clear y")
-  if each(true, false) {
-    tab.click("Clear x")
-  } else {
-    for label in ["Add", "Combine"] { tab.click(label) }
+  for deed in deeds {
+    match deed {
+      :click(label) => tab.click(label)
+      :type_first(text) => tab.type(factor_fields[0], text)
+      :type_second(text) => tab.type(factor_fields[1], text)
+    }
   }
 
-  change_row_1_using_row_2(tab)
-  expect factors(tab) == ["3", "-2"]
+  tab.type("Row to change", "row {row}")
+  tab.type("Row to use", "row 2")
+  shown = if tab.is_visible("Factor") { tab.value("Factor") } else { factors(tab).join(" and ") }
+  tab.click("Make this move")
+  "{shown}: {symbols(tab, "#row-{row} .entry").join(" ")}"
 }
 
-test "going back to the first suggestion lets the factors follow the rows again" {
-  tab = combining()
-  tab.type(factor_fields[0], "5")
-  tab.click("Clear x")
-  change_row_1_using_row_2(tab)
-  expect factors(tab) == ["3", "-2"]
+test after_choosing_rows {
+  // Factors that are left alone follow the rows.
+  "2_3_7~3_-1_5", [], 1                                     => "3 and -2: 0 11 11"
+
+  // Both are kept if either was typed, or if they came from a later suggestion.
+  "2_3_7~3_-1_5", [:type_first("5")], 1                     => "5 and -3: 1 18 20"
+  "2_3_7~3_-1_5", [:type_second("5")], 1                    => "2 and 5: 19 1 39"
+  "2_3_7~3_-1_5", [:click("Clear y")], 1                    => "3 and 1: 9 8 26"
+
+  // That holds even where they match the first suggestion for the rows that are passed on the way.
+  "2_3_7~3_-1_5", [:type_first("1"), :type_second("-1")], 1 => "1 and -1: −1 4 2"
+  "2_1_7~3_1_5", [:click("Combine"), :click("Clear y")], 1  => "1 and -1: −1 0 2"
+  "2_1_7~3_1_5", [:click("Add"), :click("Clear y")], 1      => "-1: −1 0 2"
+  "1_1_1_6~2_3_1_11~3_1_2_11", [:click("Combine"), :click("Clear y")], 3 => "1 and -3: −3 −8 −1 −22"
+
+  // The first suggestion, or another kind of move, lets them follow the rows again.
+  "2_3_7~3_-1_5", [:type_first("5"), :click("Clear x")], 1  => "3 and -2: 0 11 11"
+  "2_1_7~3_1_5", [:click("Clear y"), :click("Clear x")], 1  => "3 and -2: 0 1 11"
+  "2_1_7~3_1_5", [:click("Clear y"), :click("Add"), :click("Combine")], 1 => "3 and -2: 0 1 11"
 }
 
 test "a contradiction is traced through a Combine" {

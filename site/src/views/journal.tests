@@ -1,5 +1,5 @@
 import test_tabs { css, open_tab }
-import ../helpers { equations, step, symbols }
+import ../helpers { equations, make_move, step, symbols }
 
 with test_tabs
 
@@ -18,7 +18,7 @@ test "returning to a step keeps the later ones, until a different move is made" 
   tab = open_tab("/")
   for label in ["Two lines", "Finish from here", "Return to step 1"] { tab.click(label) }
   expect step(tab) == "Step 1 of 4" and tab.count(css(".journal li")) == 5
-  for label in ["Make my own move", "Swap", "Make this move"] { tab.click(label) }
+  make_move(tab, "Swap")
   expect symbols(tab, ".journal .formula") == ["R₁←1/2R₁", "R₁↔R₂"]
   expect tab.count(css(".journal .yours")) == 1
   expect symbols(tab, ".journal .current .changed .equation") == equations(tab)

@@ -1,5 +1,5 @@
 import test_tabs { BrowserTab, css, open_tab, wait }
-import ../helpers { enter, step }
+import ../helpers { enter, make_move, step }
 
 with test_tabs
 
@@ -72,7 +72,7 @@ test "a swap moves no line" {
   tab = open_tab("/")
   tab.click("Two lines")
   before = measure(tab, css("line.ink-0"), "x1")
-  for label in ["Make my own move", "Swap", "Make this move"] { tab.click(label) }
+  make_move(tab, "Swap")
   wait(2s)
   expect measure(tab, css("line.ink-0"), "x1") == before
   expect tab.texts(css(".legend .ink-0")) == ["R₂"]

@@ -1,15 +1,13 @@
 import test_tabs { BrowserTab, css, open_tab }
-import ../helpers { check_working, equations, step, symbols }
+import ../helpers { check_working, equations, make_move, open_form, step, symbols }
 
 with test_tabs
 
 // After the method's first move, the student swaps the rows, and the method has to swap them back.
 fn with_a_detour() -> BrowserTab {
   tab = open_tab("/")
-  for label in ["Two lines", "Next", "Make my own move", "Swap", "Make this move"] {
-    tab.click(label)
-  }
-
+  for label in ["Two lines", "Next"] { tab.click(label) }
+  make_move(tab, "Swap")
   tab
 }
 
@@ -59,12 +57,12 @@ test "making the same two moves again doesn't add the same route again" {
 // Goes back to the start, and makes this kind of move as it's first set up.
 fn start_with(tab: BrowserTab, kind: Str) {
   tab.press("r")
-  for label in ["Make my own move", kind, "Make this move"] { tab.click(label) }
+  make_move(tab, kind)
 }
 
 fn start_with_reversed_swap(tab: BrowserTab) {
   tab.press("r")
-  for label in ["Make my own move", "Swap"] { tab.click(label) }
+  open_form(tab, "Swap")
   tab.type("Row to use", "row 2")
   tab.type("Row to change", "row 1")
   tab.click("Make this move")
