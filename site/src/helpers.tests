@@ -14,6 +14,8 @@ pub fn equations(tab: BrowserTab) -> List<Text> { symbols(tab, ".rows .equation"
 
 pub fn step(tab: BrowserTab) -> Text { tab.texts(css(".bench h2")).join("") }
 
+pub fn my_routes(tab: BrowserTab) -> List<Text> { tab.texts(css(".routes .yours .name")) }
+
 // The part of an address that has the notebook.
 pub fn fragment_of(address: Str) -> Text {
   address.cut('#').1 else panic("the address has no notebook")
@@ -26,6 +28,10 @@ pub fn saved(tab: BrowserTab) -> Notebook {
 
 pub fn open_form(tab: BrowserTab, kind: Str) {
   for label in ["Make my own move", kind] { tab.click(label) }
+}
+
+pub fn chosen_kind(tab: BrowserTab) -> List<Text> {
+  tab.texts(css(".segmented [aria-pressed=true]"))
 }
 
 // Makes this kind of move as it's first set up, on rows 1 and 2.

@@ -97,6 +97,19 @@ test "checked working comes back with its system, by Undo or by the browser's Ba
   expect tab.texts(css(".verdict h2")) == ["The slip is in matrix 2"]
 }
 
+test "text that's left on one system, and then checked as another's, leaves no copy" {
+  typed = as_typed("1 1 3; 1 -1 1 → 1 1 3; 0 -2 -2")
+  tab = open_tab("/")
+  for label in ["Two lines", "Check my working"] { tab.click(label) }
+  tab.type("Your matrices", typed)
+  for label in ["Close", "Check my working", "Check it"] { tab.click(label) }
+  expect tab.texts(css(".verdict h2")) == ["Both matrices are right"] and step(tab) == "Step 1 of 3"
+  tab.click("Two lines")
+  expect text_in_box(tab) == as_typed("2 3 7; 4 -1 2")
+  tab.click("Undo")
+  expect text_in_box(tab) == typed
+}
+
 test "unfinished text stays with the system that it was typed on, until a reload" {
   unfinished = as_typed("2 3 7; 4 -1 2 → 2 3 7; 0 -7")
   tab = open_tab("/")

@@ -1,5 +1,5 @@
 import test_tabs { BrowserTab, css, open_tab, role, wait }
-import ../helpers { equations, make_move, open_form, step, symbols }
+import ../helpers { chosen_kind, equations, make_move, my_routes, open_form, step, symbols }
 import ../keys { commands }
 import ../model/examples { Example }
 
@@ -73,9 +73,7 @@ test "no key or button changes a typed factor, while the move is otherwise the s
     tab.click(each(tab.texts(css(".bench button:enabled:not(.icon, .suggestions *)"))))
   }
 
-  if tab.texts(css(".segmented [aria-pressed=true]")) == ["Add"] {
-    expect tab.value(css(".composer input")) == "3"
-  }
+  if chosen_kind(tab) == ["Add"] { expect tab.value(css(".composer input")) == "3" }
 }
 
 test "rows can be swapped, and rewinding shows whose move it was" {
@@ -107,6 +105,20 @@ test "a long factor that was suggested can be changed, and then used" {
   expect tab.value("Factor") == "121932631124857491210121/555555555550888888888873"
   for key in ["home", "-", "enter"] { tab.press_in("Factor", key) }
   expect equations(tab)[1].starts_with("−1975308642022/555555555557x=")
+}
+
+test "a lone equation opens Multiply, and has no other row to add" {
+  tab = open_tab("/#3_6.0_0.0")
+  tab.click("Make my own move")
+  expect chosen_kind(tab) == ["Multiply"] and tab.value("Factor") == "1/3"
+  tab.click("Make this move")
+  expect symbols(tab, ".rows .entry") == ["1", "2"] and step(tab) == "Step 1 of 1"
+  expect my_routes(tab) == ["Your route 1 1 move"]
+  tab.click("Make my own move")
+  expect chosen_kind(tab) == ["Multiply"] and tab.value("Factor") == "2"
+  expect tab.count(css(".suggestions button")) == 0
+  tab.click("Add")
+  expect tab.texts(role(:alert)) == ["Choose two different rows."]
 }
 
 const factor_fields = ["Factor for the row to change", "Factor for the row to use"]

@@ -1,5 +1,5 @@
 import test_tabs { BrowserTab, css, open_tab }
-import ../helpers { check_working, equations, make_move, open_form, step, symbols }
+import ../helpers { check_working, equations, make_move, my_routes, open_form, step, symbols }
 
 with test_tabs
 
@@ -54,6 +54,19 @@ test "making the same two moves again doesn't add the same route again" {
   expect tab.texts(css(".routes .name[aria-pressed=true] strong")) == ["Your route 1"]
 }
 
+test "a second move carries on with the route, and a move after going back begins another" {
+  tab = open_tab("/#2_3_7~3_-1_5.0_0.0")
+  make_move(tab, "Combine")
+  tab.click(css("#row-2"))
+  tab.click("Make this move")
+  expect my_routes(tab) == ["Your route 1 4 moves"] and step(tab) == "Step 2 of 4"
+  expect tab.address() == "/#2_3_7~3_-1_5.1_2.0.2~0_combine_0_1_2_-3~1_scale_1_-1%2F11"
+  tab.click("Back")
+  make_move(tab, "Swap")
+  expect my_routes(tab) == ["Your route 1 4 moves", "Your route 2 6 moves"]
+  expect step(tab) == "Step 2 of 6"
+}
+
 // Goes back to the start, and makes this kind of move as it's first set up.
 fn start_with(tab: BrowserTab, kind: Str) {
   tab.press("r")
@@ -67,8 +80,6 @@ fn start_with_reversed_swap(tab: BrowserTab) {
   tab.type("Row to change", "row 1")
   tab.click("Make this move")
 }
-
-fn my_routes(tab: BrowserTab) -> List<Text> { tab.texts(css(".routes .yours .name")) }
 
 fn is_on_first_route(tab: BrowserTab) -> Bool {
   tab.texts(css(".routes [aria-pressed=true] strong")) == ["Your route 1"]
@@ -101,6 +112,17 @@ test "a swap keeps its wording, and is found again by checked working or by Undo
 
   expect my_routes(tab) == ["Your route 1 5 moves"]
   expect symbols(tab, ".journal .formula") == ["R₂↔R₁"]
+}
+
+test "a route that Undo brings back has its own wording and written steps" {
+  tab = open_tab("/#1_3_7~3_-1_5.0_0.0")
+  make_move(tab, "Combine")
+  for label in ["Finish from here", "Erase route 1"] { tab.click(label) }
+  make_move(tab, "Add")
+  tab.click("Undo")
+  expect my_routes(tab) == ["Your route 1 3 moves"] and step(tab) == "Step 3 of 3"
+  expect tab.texts(css(".journal li:nth-child(2) .why"))
+    == ["Multiply row 2 by 1, and subtract 3 times row 1."]
 }
 
 test "an old link with a Combine by 1 opens, and its Add adds no route" {

@@ -1,6 +1,6 @@
 import random
 import test_tabs { BrowserTab, css, open_blank_tab, open_tab, wait }
-import ../helpers { equations, step, symbols }
+import ../helpers { chosen_kind, equations, step, symbols }
 import ../model/examples { Example }
 
 with test_tabs
@@ -27,6 +27,22 @@ test "clicking a row offers to make it lead with 1" {
   tab.click(css("#row-3"))
   tab.click("Make this move")
   expect equations(tab)[2] == "x−2y−z=−6"
+}
+
+test "after a click on the last row, the other kinds of move use the first" {
+  tab = open_tab("/")
+  tab.click(css("#row-3"))
+  expect chosen_kind(tab) == ["Multiply"] and tab.value("Factor") == "-1"
+  tab.click("Add")
+  expect symbols(tab, ".composer .label") == ["R₃", "1/2R₁", "newR₃"]
+  expect tab.value("Factor") == "1/2"
+  expect tab.texts(css(".suggestions button")) == ["Clear x", "Clear y", "Clear z"]
+  tab.click("Combine")
+  expect tab.value("Factor for the row to change") == "2"
+  expect tab.value("Factor for the row to use") == "1"
+  tab.click("Make this move")
+  expect symbols(tab, ".journal .formula") == ["R₃←2R₃+R₁"]
+  expect symbols(tab, "#row-3 .entry") == ["0", "5", "1", "13"] and step(tab) == "Step 1 of 9"
 }
 
 test "a drag comes to nothing if it's dropped elsewhere, or Escape is pressed" {
@@ -73,8 +89,6 @@ fn on_touch_screen(width: Int, height: Int, example: Str) -> BrowserTab {
   tab.tap(example)
   tab
 }
-
-fn chosen_kind(tab: BrowserTab) -> List<Text> { tab.texts(css(".segmented [aria-pressed=true]")) }
 
 test "a tap on a row opens Multiply, and it takes a second tap to make the move" {
   tab = on_touch_screen(390, 844, "Five unknowns")

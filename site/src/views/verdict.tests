@@ -1,5 +1,5 @@
 import test_tabs { BrowserTab, css, open_tab }
-import ../helpers { check_working, step, symbols }
+import ../helpers { check_working, my_routes, step, symbols }
 import ../math/helpers as math { textbook, x_cleared }
 
 with test_tabs
@@ -77,6 +77,13 @@ test "rows that were combined get a move each, and nothing is filled in" {
   expect step(tab) == "Step 2 of 6"
 }
 
+test "of two Combines that make a row, the one with the higher row is recorded" {
+  tab = after_checking("1 0 1; 0 1 2; 1 1 3 → 1 0 1; 0 1 2; 3 2 7")
+  expect symbols(tab, ".journal .formula") == ["R₃←2R₃+R₁"] and step(tab) == "Step 1 of 3"
+  expect verdict(tab)
+    == ["Both matrices are right", "From your last matrix, the method needs 2 more moves."]
+}
+
 test "where no row is marked, an equation was lost" {
   tab = after_checking("1 1 3; 1 -1 1 → {each("0 2 2; 0 -2 -2", "1 1 3; 0 0 0")}")
   expect verdict(tab)[1]
@@ -122,4 +129,20 @@ test "a verdict goes when it's put away, or when its system does" {
   }
 
   expect verdict(tab) == []
+}
+
+test "a verdict stays while the student takes over, and goes when a route is erased" {
+  tab = after_checking("2 3 7; 3 -1 5 → 2 3 7; 0 -11 -11")
+  said: List<Text> = [
+    "Both matrices are right",
+    "From your last matrix, the method needs 3 more moves.",
+  ]
+  expect verdict(tab) == said
+  tab.click(css("#row-2"))
+  tab.click("Make this move")
+  expect verdict(tab) == said and my_routes(tab).size == 1 and step(tab) == "Step 2 of 4"
+  for label in ["Check my working", "Check it"] { tab.click(label) }
+  expect my_routes(tab).size == 2 and step(tab) == "Step 1 of 4"
+  tab.click("Erase route 1")
+  expect verdict(tab) == [] and my_routes(tab).size == 1 and step(tab) == "Step 1 of 4"
 }
