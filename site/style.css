@@ -70,7 +70,7 @@ main {
 .sheet h2 { font: 700 1.3rem var(--font-math); }
 .sheet :is(h2, h3, p) { margin: 0; }
 
-/* A panel goes under the matrix, and has some words beside some working. */
+/* A panel goes under the matrix, and has some words beside a calculation. */
 .panel {
   display: flex;
   flex-wrap: wrap;
@@ -101,7 +101,7 @@ main {
   .sheet > header, .panel { padding-inline: 0.75rem; }
 }
 
-/* A printout is the result and the working, ready to hand in. */
+/* A printout is the result and the journal, ready to hand in. */
 @media print {
   main { display: block; }
   .tools, .systems, .controls, .invitation, .routes { display: none !important; }

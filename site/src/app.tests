@@ -112,7 +112,7 @@ test "whatever Tab reaches keeps the arrow keys if it has something to scroll" {
     }
   }
 
-  // There's the matrix, the next move's working or the answer, and two written steps.
+  // There's the matrix, the next move's calculation or the answer, and two written steps.
   expect scrollers == 4
 }
 

@@ -150,7 +150,7 @@ pub fn set_factor(text: Str) {
 pub fn take_suggestion(way: Suggestion) { @draft = @draft?.with_suggestion(@matrix, way) }
 
 pub fn play_draft() {
-  some(:legal(move)) = @draft?.verdict(@matrix) else return
+  some(:legal(move)) = @draft?.legality(@matrix) else return
   interrupt()
   @book.play(move)
   @just_made = move

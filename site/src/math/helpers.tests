@@ -87,7 +87,7 @@ pub fn typed_system(height: Side, unknowns: Side, seed: Int) -> List<List<Typed>
   for row in 0..height {
     var entries = List.filled_by(unknowns + 1, _ => draw_entry(edit rng))
     if row > 0 and rng.chance(0.25) {
-      dependent = combine(rows[rng.below(row)], rows[rng.below(row)])
+      dependent = dependent_row(rows[rng.below(row)], rows[rng.below(row)])
       copied = if rng.chance(0.3) { unknowns } else { unknowns + 1 }
       for column, value in dependent[..copied] {
         entries[column] = Typed { text: "{value}", value }
@@ -102,7 +102,7 @@ pub fn typed_system(height: Side, unknowns: Side, seed: Int) -> List<List<Typed>
 }
 
 // The sum of two rows, or minus the first if that would be too long to enter.
-fn combine(a: [Typed], b: [Typed]) -> List<Fraction> {
+fn dependent_row(a: [Typed], b: [Typed]) -> List<Fraction> {
   sum = List.filled_by(a.size, i => a[i].value.plus(b[i].value))
   if sum.all(entry => entry.digits() <= 12) { sum } else { a.map(entry => entry.value.negated()) }
 }

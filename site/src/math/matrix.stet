@@ -11,6 +11,9 @@ pub type Row = List<Fraction>
 pub data Matrix { width: Size, rows: List<Row> }
   where width > 0 and rows.size > 0 and every row in rows { row.size == width }
 
+// The place of one entry.
+pub data Cell { row: Size, column: Size }
+
 pub fn Matrix.height(self) -> Size { @rows.size }
 
 // This is also the column of the right-hand sides.

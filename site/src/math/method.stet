@@ -2,9 +2,9 @@
 // not needed, so it can carry on from wherever a student stops.
 import ./echelon { agree_before, is_lone_one, is_reduced, lead }
 import ./laws
-import ./matrix { Matrix }
+import ./matrix { Cell, Matrix }
 import ./rational { whole }
-import ./route { Pivot, Route }
+import ./route { Route }
 
 part proofs/method
 
@@ -41,7 +41,7 @@ pub fn carry_on(edit route: Route, enough: Size?) {
     if enough is some(count) and route.steps.size >= count { return }
     spec before = route.end()
     if choose_row(route.end(), rank, column) is some(chosen) {
-      pivot = Pivot { row: rank, column }
+      pivot = Cell { row: rank, column }
       bring_up(edit route, pivot, chosen)
       make_one(edit route, pivot)
       clear_column(edit route, pivot)
@@ -70,7 +70,7 @@ fn choose_row(matrix: Matrix, from: Size, column: Size) -> Size? {
   none
 }
 
-fn bring_up(edit route: Route, pivot: Pivot, chosen: Size) {
+fn bring_up(edit route: Route, pivot: Cell, chosen: Size) {
   proved require is_next(route.end(), pivot) and pivot.row <= chosen < route.end().height()
   claim keeps_earlier_work(old route, route, pivot)
   claim route.end().at(pivot.row, pivot.column) == (old route).end().at(chosen, pivot.column)
@@ -78,7 +78,7 @@ fn bring_up(edit route: Route, pivot: Pivot, chosen: Size) {
   if chosen != pivot.row { route.push(:swap(pivot.row, chosen), :method(pivot)) }
 }
 
-fn make_one(edit route: Route, pivot: Pivot) {
+fn make_one(edit route: Route, pivot: Cell) {
   proved require is_next(route.end(), pivot) and route.end().at(pivot.row, pivot.column) != whole(0)
   claim keeps_earlier_work(old route, route, pivot)
   claim route.end().at(pivot.row, pivot.column) == whole(1)
@@ -90,7 +90,7 @@ fn make_one(edit route: Route, pivot: Pivot) {
   route.push(:scale(pivot.row, factor), :method(pivot))
 }
 
-fn clear_column(edit route: Route, pivot: Pivot) {
+fn clear_column(edit route: Route, pivot: Cell) {
   proved require is_next(route.end(), pivot) and route.end().at(pivot.row, pivot.column) == whole(1)
   claim keeps_earlier_work(old route, route, pivot)
   claim is_lone_one(route.end(), pivot.row, pivot.column)
@@ -107,7 +107,7 @@ fn clear_column(edit route: Route, pivot: Pivot) {
   }
 }
 
-fn clear_entry(edit route: Route, pivot: Pivot, row: Size) {
+fn clear_entry(edit route: Route, pivot: Cell, row: Size) {
   proved require is_next(route.end(), pivot) and route.end().at(pivot.row, pivot.column) == whole(1)
   proved require row < route.end().height() and row != pivot.row
   claim keeps_earlier_work(old route, route, pivot)

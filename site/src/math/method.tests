@@ -16,7 +16,7 @@ test "a row with a 1 is swapped up to be the pivot" {
     :scale(1, Fraction(-2).reciprocal()),
     :add(1, 0, Fraction(-1)),
   ]
-  expect steps[3].author == :method(Pivot { row: 1, column: 1 })
+  expect steps[3].author == :method(Cell { row: 1, column: 1 })
 }
 
 test "starting again from partway makes the same remaining moves" (sample: Sample) {

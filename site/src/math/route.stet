@@ -1,12 +1,10 @@
 // A route is a run of legal moves, with the matrix before and after each of them.
 import ./echelon { is_reduced }
-import ./matrix { Matrix, are_equivalent, inverse_leads_back, is_move }
+import ./matrix { Cell, Matrix, are_equivalent, inverse_leads_back, is_move }
 import ./move { Move }
 
-// The entry that's being used to clear its column.
-pub data Pivot { row: Size, column: Size }
-
-pub type Author = student | method(Pivot)
+// The method's pivot is the entry that it's using to clear a column.
+pub type Author = student | method(pivot: Cell)
 pub data Step { move: Move, author: Author }
 
 // Whether they have the same author and the same move, however that's written.

@@ -82,7 +82,7 @@ fn expression_for(
 
   prove every key: Key {
     if have_size(directions, point.size) and key.names == names {
-      key.combine(coefficients, free_names, free_names.size)
+      key.sum_of_multiples(coefficients, free_names, free_names.size)
         == member(point, directions, free_part(key.values, directions), directions.size)[unknown]
     }
   } by {

@@ -1,9 +1,9 @@
 // Explains a move in words, and works it out line by line.
 import ../math/fraction { Fraction }
-import ../math/matrix { Matrix, Row, scaled }
+import ../math/matrix { Cell, Matrix, Row, scaled }
 import ../math/move { Move }
 import ../math/rational { Rational, whole }
-import ../math/route { Pivot }
+import ../math/route
 import ./notation { Term, number_text, row_name, terms, unknown_names }
 
 pub fn describe(move: Move) -> Text {
@@ -28,7 +28,7 @@ fn amount_of(row: Size, factor: Fraction) -> Text {
 }
 
 // Why the method makes this move on the matrix `before`.
-pub fn reason(before: Matrix, move: Move, pivot: Pivot) -> Text {
+pub fn reason(before: Matrix, move: Move, pivot: Cell) -> Text {
   names = unknown_names(before.unknowns())
   column = "the {names.get(pivot.column) else "last"} column"
   entry = before.rows[move.target()][pivot.column]
@@ -42,11 +42,11 @@ pub fn reason(before: Matrix, move: Move, pivot: Pivot) -> Text {
   }
 }
 
-// One line of a move's working, such as "−3R₁" beside the equation that it stands for.
+// One line of a calculation, such as "−3R₁" beside the equation that it stands for.
 pub data Line { label: List<Term>, row: Row, is_result: Bool }
 
-// A move that would be refused has no working.
-pub fn working(before: Matrix, move: Move) -> List<Line> {
+// A move that would be refused has no calculation.
+pub fn calculation(before: Matrix, move: Move) -> List<Line> {
   claim result.is_empty() == not move.is_legal(before.height())
   claim if not result.is_empty() { works_out(before, move, result) }
 

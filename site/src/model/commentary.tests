@@ -26,13 +26,13 @@ expect narration("0 0; 0 -2") == [
 ]
 
 test "adding a multiple is worked out like a sum on paper" {
-  lines = working(matrix_of("1 1 3; 3 1 5"), :add(0, 1, Fraction(-3)))
+  lines = calculation(matrix_of("1 1 3; 3 1 5"), :add(0, 1, Fraction(-3)))
   expect lines.map(line => "{sum_text(line.label)}: {equation_text(line.row)}")
     == ["R₂: 3x + y = 5", "−3R₁: −3x − 3y = −9", "new R₂: −2y = −4"]
 }
 
 fn worked_out(move: Move) -> List<Text> {
-  working(matrix_of("1 1 3; 3 1 5"), move)
+  calculation(matrix_of("1 1 3; 3 1 5"), move)
     .map(line => "{sum_text(line.label)}: {equation_text(line.row)}")
 }
 

@@ -27,7 +27,7 @@ pub data Draft {
   is_chosen: Bool = false,
 }
 
-pub type Verdict = legal(Move) | refused(reason: Text)
+pub type Legality = legal(Move) | refused(reason: Text)
 
 // The factors start as the first suggestion.
 pub fn Draft.new(matrix: Matrix, kind: Kind, source: Size, target: Size) -> Draft {
@@ -100,7 +100,7 @@ pub spec fn reads_as(text: Str, factor: Fraction) -> Bool {
   numerals.parse(text) returns typed and typed == factor
 }
 
-pub fn Draft.verdict(self, matrix: Matrix) -> Verdict {
+pub fn Draft.legality(self, matrix: Matrix) -> Legality {
   claim if result is :legal(move) { move.is_legal(matrix.height()) and @describes(move) }
   claim every move: Move {
     if @describes(move) and move.is_legal(matrix.height()) { result == :legal(move) }

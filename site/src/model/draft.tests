@@ -13,7 +13,7 @@ expect offered(:scale, "2 2 2; 0 1 2").is_empty()
 expect offered(each(Kind.add, Kind.scale), "1 1 1; 0 0 0").is_empty()
 
 fn judged(kind: Kind, source: Size, target: Size, factor: Str) -> Text {
-  match Draft { kind, source, target, factor }.verdict(matrix_of("1 2; 3 4; 5 6")) {
+  match Draft { kind, source, target, factor }.legality(matrix_of("1 2; 3 4; 5 6")) {
     :legal(move) => move_text(move)
     :refused(reason) => reason
   }
@@ -44,7 +44,7 @@ test "every factor that's suggested is allowed, and does what its label says" (
   plan = Draft(before, if source == target { :scale } else { :add }, source, target)
   for way in plan.suggestions(before) {
     :legal(move) =
-      Draft { ..plan, factor: "{way.factor}" }.verdict(before) else panic("it's refused")
+      Draft { ..plan, factor: "{way.factor}" }.legality(before) else panic("it's refused")
     row = before.after(move).rows[target]
     if way.label.strip_prefix("Clear ") is some(name) {
       expect row[try unknown_names(sample.unknowns).find_where(other => other == name)].is_zero()
@@ -66,7 +66,7 @@ fn combinations(system: Str) -> List<Text> {
 fn after_taking(way: Suggestion, before: Matrix, source: Size, target: Size) -> Matrix {
   (own_factor, factor) = ("{way.own_factor}", "{way.factor}")
   plan = Draft { kind: :combine, source, target, own_factor, factor }
-  :legal(move) = plan.verdict(before) else panic("it's refused")
+  :legal(move) = plan.legality(before) else panic("it's refused")
   before.after(move)
 }
 

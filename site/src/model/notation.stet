@@ -46,12 +46,18 @@ pub spec fn Key.evaluate(self, sum: [Term]) -> Rational {
 }
 
 // The first `count` coefficients, each multiplied by its name's value, and added up.
-pub spec fn Key.combine(self, coefficients: [Fraction], names: [Text], count: Int) -> Rational {
+pub spec fn Key.sum_of_multiples(
+  self,
+  coefficients: [Fraction],
+  names: [Text],
+  count: Int,
+) -> Rational {
   require 0 <= count <= names.size <= coefficients.size
 
   if count == 0 { return whole(0) }
   last = count - 1
-  @combine(coefficients, names, last).plus(coefficients[last].value().times(@value_of(names[last])))
+  @sum_of_multiples(coefficients, names, last)
+    .plus(coefficients[last].value().times(@value_of(names[last])))
 }
 
 pub fn unknown_names(count: Size) -> List<Text> {
@@ -106,7 +112,7 @@ pub spec fn shows(place: Term?, coefficient: Fraction, name: Str) -> Bool {
 pub fn terms(coefficients: [Fraction], names: [Text]) -> List<Term> {
   require 0 < names.size <= coefficients.size
   claim every key: Key {
-    key.evaluate(result) == key.combine(coefficients, names, names.size)
+    key.evaluate(result) == key.sum_of_multiples(coefficients, names, names.size)
   }
 
   claim if names.size == 1 and not coefficients[0].is_zero() {
@@ -122,7 +128,10 @@ pub fn terms(coefficients: [Fraction], names: [Text]) -> List<Term> {
   places = aligned_terms(coefficients, names)
   var sum = List<Term>()
   for i, place in places {
-    invariant every key: Key { key.evaluate(sum) == key.combine(coefficients, names, i) }
+    invariant every key: Key {
+      key.evaluate(sum) == key.sum_of_multiples(coefficients, names, i)
+    }
+
     invariant if i == 0 { sum.size == 0 }
     invariant if i == 1 and places[0] is some(first) { sum == [first] }
     invariant if i == 2 and places[0] is some(first) and places[1] is some(second) {
@@ -131,7 +140,9 @@ pub fn terms(coefficients: [Fraction], names: [Text]) -> List<Term> {
 
     spec before = sum
     if place is some(term) { sum.push(term) }
-    prove every key: Key { key.evaluate(sum) == key.combine(coefficients, names, i + 1) } by {
+    prove every key: Key {
+      key.evaluate(sum) == key.sum_of_multiples(coefficients, names, i + 1)
+    } by {
       place_adds_its_term(key, before, place, coefficients[i], names[i], sum)
     }
   }

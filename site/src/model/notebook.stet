@@ -126,7 +126,7 @@ pub fn Notebook.play(edit self, move: Move) {
     }
   }
 
-  var detour = take_over(@route(), @position, move)
+  var detour = branch_off(@route(), @position, move)
   finish(edit detour)
   proof every_route_ends_at_the_same_matrix(detour, @route())
   is_still_writing = @chosen > 0 and @position == @attempts[@chosen].written and not @is_at_end()
@@ -184,7 +184,7 @@ pub fn Notebook.replay(edit self, turns: [Turn], written: Size) {
     // Finishing after every turn would make a long route very slow to open.
     carry_on(edit detour, turn.position)
     if not (settled <= turn.position <= detour.steps.size) { fail NoSuchRoute {} }
-    detour = take_over(detour, turn.position, turn.move)
+    detour = branch_off(detour, turn.position, turn.move)
     settled = turn.position + 1
   }
 
@@ -258,7 +258,7 @@ pub spec fn takes_over(from: Route, position: Size, move: Move, detour: Route) -
     and every step in 0..position { detour.steps[step].is_same_as(from.steps[step]) }
 }
 
-fn take_over(from: Route, position: Size, move: Move) -> Route {
+fn branch_off(from: Route, position: Size, move: Move) -> Route {
   proved require position <= from.steps.size
   claim succeeds == move.is_legal(from.start().height())
   claim if succeeds {

@@ -3,12 +3,12 @@ import icons { Icon }
 import ../desk
 import ../math/outcome { contradiction_in }
 import ../math/route { Step }
-import ../model/commentary { describe, reason, working }
+import ../model/commentary { describe, reason, calculation }
 import ../model/notation { equation_text }
 import ./composer { Composer }
 import ./result { Result }
 import ./rows { Rows }
-import ./symbols { MoveFormula, Working }
+import ./symbols { MoveFormula, Calculation }
 
 pub view Bench() {
   <section id="bench" class="sheet bench" aria-label="Workbench" tabindex="-1">
@@ -89,6 +89,6 @@ view NextMove(step: Step) {
         </p>
       }
     </div>
-    <Working lines={working(desk.matrix, step.move)}/>
+    <Calculation lines={calculation(desk.matrix, step.move)}/>
   </div>
 }

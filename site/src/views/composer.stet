@@ -1,13 +1,13 @@
 // The form in which a student sets up a move, and sees what it would do.
 import ../desk
-import ../model/commentary { working }
+import ../model/commentary { calculation }
 import ../model/draft { Draft, Kind }
-import ./symbols { Working }
+import ./symbols { Calculation }
 
 const room_to_type = 40
 
 pub view Composer(draft: Draft) {
-  live verdict = draft.verdict(desk.matrix)
+  live legality = draft.legality(desk.matrix)
 
   <form class="panel composer" aria-label="Your move" on.submit={desk.play_draft()}>
     <div class="prose">
@@ -17,14 +17,14 @@ pub view Composer(draft: Draft) {
       </div>
       <div class="phrase"><Sentence draft={draft}/></div>
       <div class="phrase">
-        <button id="make-move" class="yours" disabled={@verdict is :refused(_)}>
+        <button id="make-move" class="yours" disabled={@legality is :refused(_)}>
           "Make this move"
         </button>
         <button type="button" class="ghost" on.click={desk.interrupt()}>"Cancel"</button>
       </div>
     </div>
-    match @verdict {
-      :legal(move) => <Working lines={working(desk.matrix, move)}/>
+    match @legality {
+      :legal(move) => <Calculation lines={calculation(desk.matrix, move)}/>
       :refused(reason) => <p class="alert danger" role="alert">{reason}</p>
     }
   </form>

@@ -132,7 +132,7 @@ fn combining(system: Str = "2_3_7~3_-1_5") -> BrowserTab {
 
 fn factors(tab: BrowserTab) -> List<Text> { factor_fields.map(field => tab.value(field)) }
 
-test "a Combine starts as its first suggestion, and its working has both multiples" {
+test "a Combine starts as its first suggestion, and its calculation has both multiples" {
   tab = combining()
   expect factors(tab) == ["2", "-3"]
     and symbols(tab, ".suggestions [aria-pressed=true]") == ["Clearx"]

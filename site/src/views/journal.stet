@@ -1,4 +1,5 @@
-// The written record of the chosen route. Each move is beside the equations that it led to.
+// The written record of the chosen route, which the page heads "Working". Each move is beside the
+// equations that it led to.
 import icons { Icon }
 import ../desk
 import ../math/route { Step }

@@ -5,7 +5,7 @@ import ../math/fraction { Fraction }
 import ../math/outcome { Direction }
 import ../model/answer { first_contradiction, formulas, substitutions }
 import ../model/notation { number_text, unknown_names }
-import ./symbols { Number, Sum, Working }
+import ./symbols { Number, Sum, Calculation }
 
 const no_break_space = "\u{a0}"
 
@@ -127,7 +127,7 @@ view Impossible() {
   if found.step > 0 {
     <div class="check">
       <p class="why">"Traced to the original rows:"</p>
-      <Working lines={found.lines}/>
+      <Calculation lines={found.lines}/>
     </div>
   }
 }

@@ -24,7 +24,7 @@
 .equation > :empty { min-width: 1.1em; }
 .operator { margin-right: auto; }
 
-.working {
+.calculation {
   display: grid;
   grid-template-columns: auto repeat(var(--width), auto) auto;
   width: max-content;
@@ -41,11 +41,11 @@
 .line:not(.result) + .result { border-top: 1.5px solid; }
 
 @media screen and (max-width: 40rem) {
-  .working { font-size: 1rem; }
+  .calculation { font-size: 1rem; }
   .label { padding-right: 0.8em; }
 }
 
 /* This shrinks to fit the paper. --ems allows for a matrix too, so it overstates the width. */
 @media print {
-  .working { font-size: min(1.15rem, 120vw / var(--ems)); }
+  .calculation { font-size: min(1.15rem, 120vw / var(--ems)); }
 }

@@ -55,12 +55,12 @@ pub view Equation(row: [Fraction]) {
 }
 
 // Equations stacked like a sum on paper, with a rule above the result.
-pub view Working(lines: [Line]) {
+pub view Calculation(lines: [Line]) {
   first = lines.first() else return
   ems = width_in_ems(Matrix { width: first.row.size, rows: lines.map(line => line.row) })
 
   <div class="scroller" style.--ems={ems}>
-    <div class="working" style.--width={first.row.size}>
+    <div class="calculation" style.--width={first.row.size}>
       for i, line in lines key i {
         <div class="line" class.result={line.is_result}>
           <span class="label math"><Sum terms={line.label}/></span>

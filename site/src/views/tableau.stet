@@ -1,17 +1,17 @@
 // A matrix, with each row beside the equation that it stands for.
-import ../math/matrix { Matrix }
+import ../math/matrix { Cell, Matrix }
 import ../math/outcome { is_contradiction }
-import ../math/route { Pivot, Step }
+import ../math/route { Step }
 import ../model/notation { row_name }
 import ./symbols { Equation, Number }
 
 // The entries that a step of the method is about.
-pub data Marks { pivot: Pivot? = none, cleared: Pivot? = none }
+pub data Marks { pivot: Cell? = none, cleared: Cell? = none }
 
 pub fn marks_after(step: Step?) -> Marks {
   some(Step { move, author: :method(pivot) }) = step else return Marks {}
   if move is :add(_, row, _) {
-    Marks { pivot, cleared: Pivot { ..pivot, row } }
+    Marks { pivot, cleared: Cell { ..pivot, row } }
   } else {
     Marks { pivot }
   }
@@ -20,7 +20,7 @@ pub fn marks_after(step: Step?) -> Marks {
 // Before a swap, the pivot is still in the row that it will come up from.
 pub fn marks_before(step: Step?) -> Marks {
   some(Step { move: :swap(_, row), author: :method(pivot) }) = step else return marks_after(step)
-  Marks { pivot: Pivot { ..pivot, row } }
+  Marks { pivot: Cell { ..pivot, row } }
 }
 
 // A rough measure, for choosing a size of type that fits. Each digit is half an em wide, and is
@@ -64,7 +64,7 @@ pub view TableauRow(
     children()
     <span class="entries math">
       for column, entry in matrix.rows[row] key column {
-        here = Pivot { row, column }
+        here = Cell { row, column }
         <span
           class="entry"
           class.zero={entry.is_zero()}

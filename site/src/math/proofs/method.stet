@@ -17,13 +17,13 @@ spec fn is_zero_corner(matrix: Matrix, top: Int, right: Int) -> Bool {
   }
 }
 
-spec fn is_next(matrix: Matrix, pivot: Pivot) -> Bool {
+spec fn is_next(matrix: Matrix, pivot: Cell) -> Bool {
   pivot.row < matrix.height()
     and pivot.column < matrix.width
     and is_zero_corner(matrix, pivot.row, pivot.column)
 }
 
-spec fn keeps_earlier_work(before: Route, after: Route, pivot: Pivot) -> Bool {
+spec fn keeps_earlier_work(before: Route, after: Route, pivot: Cell) -> Bool {
   after.continues(before) and agree_before(before.end(), after.end(), pivot.column)
 }
 

@@ -46,7 +46,7 @@ proof fn terms_follow_directions(
     coefficients[i + 1] == direction.changes[unknown] and names[i + 1] == key.names[direction.free]
   }
 
-  claim key.combine(coefficients, names, count + 1)
+  claim key.sum_of_multiples(coefficients, names, count + 1)
     == member(point, directions, free_part(key.values, directions), count)[unknown]
 
   if count == 0 {
