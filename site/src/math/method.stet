@@ -118,6 +118,6 @@ fn clear_entry(edit route: Route, pivot: Cell, row: Size) {
 
   entry = route.end().rows[row][pivot.column]
   if entry.is_zero() { return }
-  proof negation_cancels(entry.value())
+  proof laws.negation_cancels(entry.value())
   route.push(:add(pivot.row, row, entry.negated()), :method(pivot))
 }

@@ -1,7 +1,6 @@
 // The factors that are suggested for clearing an unknown from one row, by using another.
 import ../math/fraction { Fraction }
 import ../math/laws
-import ../math/matrix { multiple_cancels }
 import ../math/rational { Rational, whole }
 import ./notation { unknown_names }
 
@@ -21,7 +20,7 @@ pub fn ways_to_clear(source: [Fraction], target: [Fraction]) -> List<Suggestion>
     (own, other) = (target[column], source[column])
     if own.is_zero() or other.is_zero() { continue }
     factor = own.times(other.reciprocal()).negated()
-    proof quotient_clears(own.value(), other.value(), other.reciprocal().value())
+    proof laws.quotient_clears(own.value(), other.value(), other.reciprocal().value())
     ways.push(Suggestion { label: "Clear {name}", factor })
   }
 

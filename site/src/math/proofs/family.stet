@@ -72,34 +72,6 @@ proof fn totals_are_linear(
     last = count - 1
     totals_are_linear(system, row, from, along, amount, to, last)
     (s, t) = (system.total(row, from, last), system.total(row, along, last))
-    term_is_linear(s, t, amount, system.at(row, last), from[last], along[last])
+    laws.term_is_linear(s, t, amount, system.at(row, last), from[last], along[last])
   }
-}
-
-// (s + k t) + a (x + k y) = (s + a x) + k (t + a y)
-proof fn term_is_linear(
-  s: Rational,
-  t: Rational,
-  k: Rational,
-  a: Rational,
-  x: Rational,
-  y: Rational,
-) {
-  claim s.plus(k.times(t)).plus(a.times(x.plus(k.times(y))))
-    == s.plus(a.times(x)).plus(k.times(t.plus(a.times(y))))
-
-  (kt, ax, kay) = (k.times(t), a.times(x), k.times(a.times(y)))
-  prove a.times(k.times(y)) == kay by {
-    laws.times_is_associative(a, k, y)
-    laws.commutative(a, k)
-  }
-
-  prove s.plus(kt).plus(ax.plus(kay)) == s.plus(ax).plus(kt.plus(kay)) by {
-    laws.plus_is_associative(s, kt, ax)
-    laws.commutative(kt, ax)
-    laws.plus_is_associative(s, ax, kt)
-  }
-
-  laws.distributive(a, x, k.times(y))
-  laws.distributive(k, t, a.times(y))
 }

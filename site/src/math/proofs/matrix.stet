@@ -34,12 +34,12 @@ pub proof fn totals_follow_move(
     (last, source) = (count - 1, move.source())
     totals_follow_move(before, move, after, row, values, last)
     (sum, entry) = (before.total(source, values, last), before.at(source, last))
-    term_scales(multiple, sum, entry, values[last])
+    laws.term_scales(multiple, sum, entry, values[last])
     (own_sum, own_entry) = (before.total(row, values, last), before.at(row, last))
-    term_scales(own, own_sum, own_entry, values[last])
+    laws.term_scales(own, own_sum, own_entry, values[last])
     laws.zero_and_one(own_sum)
     laws.zero_and_one(own_entry)
-    terms_add(
+    laws.terms_add(
       own.times(own_sum),
       own.times(own_entry),
       multiple.times(sum),
@@ -59,26 +59,6 @@ pub spec fn multiple_of(move: Move) -> Rational {
 // What a row is multiplied by before another is added to it.
 pub spec fn own_multiple_of(move: Move) -> Rational {
   if move is :combine(_, _, own_factor, _) { own_factor.value() } else { whole(1) }
-}
-
-// k (s + a x) = k s + (k a) x
-proof fn term_scales(k: Rational, s: Rational, a: Rational, x: Rational) {
-  claim k.times(s.plus(a.times(x))) == k.times(s).plus(k.times(a).times(x))
-
-  laws.distributive(k, s, a.times(x))
-  laws.times_is_associative(k, a, x)
-}
-
-// (s + a x) + (t + b x) = (s + t) + (a + b) x
-proof fn terms_add(s: Rational, a: Rational, t: Rational, b: Rational, x: Rational) {
-  claim s.plus(a.times(x)).plus(t.plus(b.times(x))) == s.plus(t).plus(a.plus(b).times(x))
-
-  (ax, bx) = (a.times(x), b.times(x))
-  prove a.plus(b).times(x) == ax.plus(bx) by { laws.distributive(x, a, b) }
-
-  laws.plus_is_associative(s.plus(ax), t, bx)
-  laws.commutative(ax, t)
-  laws.plus_is_associative(s.plus(t), ax, bx)
 }
 
 proof fn move_gives_equivalent(before: Matrix, move: Move, after: Matrix) {
@@ -135,7 +115,7 @@ pub proof fn inverse_leads_back(before: Matrix, move: Move, after: Matrix, inver
       before.at(target, column)
         == after.at(target, column).plus(back.times(after.at(source, column)))
     } by {
-      multiple_cancels(before.at(target, column), factor, before.at(source, column))
+      laws.multiple_cancels(before.at(target, column), factor, before.at(source, column))
     }
   }
 
@@ -148,7 +128,7 @@ pub proof fn inverse_leads_back(before: Matrix, move: Move, after: Matrix, inver
       before.at(target, column)
         == own_back.times(after.at(target, column)).plus(back.times(after.at(source, column)))
     } by {
-      combination_cancels(
+      laws.combination_cancels(
         own_back,
         own,
         before.at(target, column),
@@ -157,29 +137,6 @@ pub proof fn inverse_leads_back(before: Matrix, move: Move, after: Matrix, inver
       )
     }
   }
-}
-
-// r (j b + k a) + (−r k) a = b, where r j = 1
-proof fn combination_cancels(r: Rational, j: Rational, b: Rational, k: Rational, a: Rational) {
-  require r.times(j) == whole(1)
-  claim r.times(j.times(b).plus(k.times(a))).plus(r.times(k).times(whole(-1)).times(a)) == b
-
-  term_scales(r, j.times(b), k, a)
-  laws.times_is_associative(r, j, b)
-  laws.zero_and_one(b)
-  multiple_cancels(b, r.times(k), a)
-}
-
-// (b + k a) + (−k) a = b
-pub proof fn multiple_cancels(b: Rational, k: Rational, a: Rational) {
-  claim b.plus(k.times(a)).plus(k.times(whole(-1)).times(a)) == b
-
-  negated = k.times(whole(-1))
-  terms_add(b, k, whole(0), negated, a)
-  laws.zero_difference(k, k)
-  laws.zero_and_one(negated.times(a))
-  laws.zero_and_one(a)
-  laws.zero_and_one(b)
 }
 
 // Giving the last column the value -1 moves each right-hand side over to the left.

@@ -27,20 +27,6 @@ spec fn keeps_earlier_work(before: Route, after: Route, pivot: Cell) -> Bool {
   after.continues(before) and agree_before(before.end(), after.end(), pivot.column)
 }
 
-proof fn negation_cancels(entry: rational.Rational) {
-  require entry != whole(0)
-
-  spec factor = entry.times(whole(-1))
-  claim factor != whole(0)
-  claim entry.plus(factor.times(whole(1))) == whole(0)
-  claim every other: rational.Rational { other.plus(factor.times(whole(0))) == other } by {
-    laws.zero_and_one(other)
-  }
-
-  laws.zero_difference(entry, entry)
-  laws.zero_and_one(factor)
-}
-
 proof fn pivot_column_is_reduced(before: Matrix, after: Matrix, column: Int, rank: Int) {
   require is_reduced_before(before, column, rank), rank < before.height(), column < before.width
   require agree_before(before, after, column), is_lone_one(after, rank, column)

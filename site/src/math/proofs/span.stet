@@ -78,10 +78,10 @@ proof fn is_made_later(
     laws.times_is_associative(of_target, own_back, own_multiple_of(move))
     laws.zero_and_one(of_target)
     laws.times_is_associative(of_target, own_back, factor)
-    multiple_cancels(of_source, back, of_target)
+    laws.multiple_cancels(of_source, back, of_target)
     laws.double_negation(own_back.times(factor))
   } else {
-    multiple_cancels(of_source, back, of_target)
+    laws.multiple_cancels(of_source, back, of_target)
     laws.double_negation(factor)
   }
 
@@ -168,13 +168,13 @@ proof fn sums_follow_move(
   }
 
   if move is :add(_, _, factor) {
-    multiple_changes_hands(weights[source], from, weights[target], onto, factor.value())
+    laws.multiple_changes_hands(weights[source], from, weights[target], onto, factor.value())
   }
 
   if move is :combine(_, _, own_factor, factor) {
     own = own_factor.value()
     laws.times_is_associative(weights[target], own, onto)
-    multiple_changes_hands(weights[source], from, weights[target], own.times(onto), factor.value())
+    laws.multiple_changes_hands(weights[source], from, weights[target], own.times(onto), factor.value())
   }
 
   laws.commutative(term(after, weights, source, column), term(after, weights, target, column))
@@ -189,20 +189,6 @@ proof fn sums_follow_move(
     max(source, target),
     height,
   )
-}
-
-// u a + v (b + k a) = (u + v k) a + v b
-proof fn multiple_changes_hands(u: Rational, a: Rational, v: Rational, b: Rational, k: Rational) {
-  claim u.times(a).plus(v.times(b.plus(k.times(a)))) == u.plus(v.times(k)).times(a).plus(v.times(b))
-
-  extra = v.times(k).times(a)
-  laws.distributive(v, b, k.times(a))
-  laws.times_is_associative(v, k, a)
-  prove u.plus(v.times(k)).times(a) == u.times(a).plus(extra) by {
-    laws.distributive(a, u, v.times(k))
-  }
-
-  laws.plus_is_associative(u.times(a), extra, v.times(b))
 }
 
 proof fn same_terms(a: Matrix, u: [Rational], b: Matrix, v: [Rational], column: Int, count: Int) {
@@ -253,14 +239,8 @@ proof fn two_terms_differ(
     two_terms_differ(a, u, b, v, column, first, second, last)
   }
 
-  regroups(weighted_sum(a, u, column, last), term(a, u, last, column), term(a, u, second, column))
-  regroups(weighted_sum(b, v, column, last), term(b, v, last, column), term(b, v, second, column))
-}
-
-proof fn regroups(a: Rational, b: Rational, c: Rational) {
-  claim a.plus(b).plus(c) == a.plus(b.plus(c)) and a.plus(b).plus(c) == a.plus(c).plus(b)
-
-  laws.plus_is_associative(a, c, b)
+  laws.regroups(weighted_sum(a, u, column, last), term(a, u, last, column), term(a, u, second, column))
+  laws.regroups(weighted_sum(b, v, column, last), term(b, v, last, column), term(b, v, second, column))
 }
 
 // Each row of the matrix that has a pivot is weighted by what `row` has in that pivot's column.
