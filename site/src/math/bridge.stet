@@ -103,7 +103,7 @@ fn cleared_by(row: [Fraction], other: [Fraction]) -> Row? {
   proved require row.size == other.size
 
   column = try other.find_where(entry => not entry.is_zero())
-  added(row, scaled(other, row[column].times(other[column].reciprocal()).negated()))
+  added(row, scaled(other, row[column].factor_to_clear(other[column])))
 }
 
 fn factor_between(row: [Fraction], multiple: [Fraction]) -> Fraction? {

@@ -108,6 +108,16 @@ pub fn Fraction.reciprocal(self) -> Fraction {
   inverse
 }
 
+// How many times `other` has to be added to this entry to make it zero.
+pub fn Fraction.factor_to_clear(self, other: Fraction) -> Fraction {
+  require not other.is_zero()
+  claim laws.cancels(result.value(), @value(), other.value())
+
+  inverse = other.reciprocal()
+  proof laws.quotient_clears(@value(), other.value(), inverse.value())
+  @times(inverse).negated()
+}
+
 // This is Euclid's algorithm. The one in `big` has no proof to build on.
 fn common_divisor(top: Integer, bottom: Integer) -> Integer {
   proved require bottom.value() > 0

@@ -5,6 +5,7 @@ expect parse("1/6").plus(parse("-1/2")) == parse("-1/3")
 expect parse("-2/3").times(parse("-9/4")) == parse("3/2")
 expect parse("-2/3").reciprocal() == parse("-3/2")
 expect parse("-2/3").abs() == parse("2/3")
+expect parse("3").factor_to_clear(parse("2")) == parse("-3/2")
 
 test "nothing overflows or is rounded" {
   huge = Fraction(Int.max_value())

@@ -19,9 +19,7 @@ pub fn ways_to_clear(source: [Fraction], target: [Fraction]) -> List<Suggestion>
   for column, name in unknown_names(source.size - 1) {
     (own, other) = (target[column], source[column])
     if own.is_zero() or other.is_zero() { continue }
-    factor = own.times(other.reciprocal()).negated()
-    proof laws.quotient_clears(own.value(), other.value(), other.reciprocal().value())
-    ways.push(Suggestion { label: "Clear {name}", factor })
+    ways.push(Suggestion { label: "Clear {name}", factor: own.factor_to_clear(other) })
   }
 
   ways
