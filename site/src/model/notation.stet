@@ -115,14 +115,10 @@ pub fn terms(coefficients: [Fraction], names: [Text]) -> List<Term> {
     key.evaluate(result) == key.sum_of_multiples(coefficients, names, names.size)
   }
 
-  claim if names.size == 1 and not coefficients[0].is_zero() {
-    result is [term] and shows(term, coefficients[0], names[0])
-  }
-
-  claim if names.size == 2 and not coefficients[0].is_zero() and not coefficients[1].is_zero() {
-    result is [first, second]
-      and shows(first, coefficients[0], names[0])
-      and shows(second, coefficients[1], names[1])
+  // With no zero to leave out, each coefficient has its term, in order. A move's formula and a
+  // line's label rely on that.
+  claim if has_no_zero(coefficients, names.size) {
+    result.size == names.size and every i, term in result { shows(term, coefficients[i], names[i]) }
   }
 
   places = aligned_terms(coefficients, names)
@@ -132,10 +128,8 @@ pub fn terms(coefficients: [Fraction], names: [Text]) -> List<Term> {
       key.evaluate(sum) == key.sum_of_multiples(coefficients, names, i)
     }
 
-    invariant if i == 0 { sum.size == 0 }
-    invariant if i == 1 and places[0] is some(first) { sum == [first] }
-    invariant if i == 2 and places[0] is some(first) and places[1] is some(second) {
-      sum == [first, second]
+    invariant if has_no_zero(coefficients, i) {
+      sum.size == i and every done, term in sum { places[done] == term }
     }
 
     spec before = sum
@@ -148,6 +142,12 @@ pub fn terms(coefficients: [Fraction], names: [Text]) -> List<Term> {
   }
 
   sum
+}
+
+pub spec fn has_no_zero(coefficients: [Fraction], count: Int) -> Bool {
+  require count <= coefficients.size
+
+  every i in 0..count { not coefficients[i].is_zero() }
 }
 
 pub fn number_text(number: Fraction) -> Text { "{number}".replace("-", "−") }
