@@ -3,12 +3,14 @@ import icons { Icon }
 import ../desk
 import ../math/outcome { contradiction_in }
 import ../math/route { Step }
-import ../model/commentary { describe, reason, calculation }
+import ../model/commentary { calculation }
 import ../model/notation { equation_text }
+import ./account { Account }
 import ./composer { Composer }
 import ./result { Result }
 import ./rows { Rows }
-import ./symbols { MoveFormula, Calculation }
+import ./symbols { Calculation }
+import ./account
 
 pub view Bench() {
   <section id="bench" class="sheet bench" aria-label="Workbench" tabindex="-1">
@@ -74,14 +76,11 @@ view Controls() {
 view NextMove(step: Step) {
   <div class="panel next">
     <div class="prose">
-      <h3 class="eyebrow" class.yours={step.author == :student}>
-        if step.author == :student { "Your next move" } else { "The method’s next move" }
-      </h3>
-      <MoveFormula move={step.move}/>
-      <p class="why">
-        {describe(step.move)}
-        if step.author is :method(pivot) { " {reason(desk.matrix, step.move, pivot)}" }
-      </p>
+      <account.Account
+        heading={if step.author == :student { "Your next move" } else { "The method’s next move" }}
+        step={step}
+        before={desk.matrix}
+      />
       if contradiction_in(desk.matrix) is some(row) {
         <p class="danger">
           "Row {row + 1} says {equation_text(desk.matrix.rows[row])}, so there’s no solution. "

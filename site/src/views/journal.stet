@@ -4,9 +4,8 @@ import icons { Icon }
 import ../desk
 import ../math/route { Step }
 import ../math/trace { origins }
-import ../model/commentary { describe, reason }
 import ../model/notation { row_name }
-import ./symbols { MoveFormula }
+import ./account { Account }
 import ./tableau { Tableau, TableauRow, marks_after }
 
 live written = desk.book.attempts[desk.book.chosen].written
@@ -31,16 +30,11 @@ view Entry(position: Size) {
     <span class="count math">"{position}"</span>
     <div class="prose">
       if @step is some(made) {
-        <h3 class="eyebrow" class.yours={made.author == :student}>
-          if made.author == :student { "You" } else { "The method" }
-        </h3>
-        <MoveFormula move={made.move}/>
-        <p class="why">
-          {describe(made.move)}
-          if made.author is :method(pivot) {
-            " {reason(desk.route.matrices[position - 1], made.move, pivot)}"
-          }
-        </p>
+        <Account
+          heading={if made.author == :student { "You" } else { "The method" }}
+          step={made}
+          before={desk.route.matrices[position - 1]}
+        />
       } else {
         <h3 class="eyebrow">"The original rows"</h3>
         <p class="why">"Each row is an equation, with its right side after the bar."</p>
