@@ -3,7 +3,8 @@ import icons { Icon }
 import page
 import ../desk
 import ../model/notation { row_name }
-import ./tableau { Marks, Tableau, TableauRow, marks_before, width_in_ems }
+import ./symbols { width_in_ems }
+import ./tableau { Marks, Tableau, TableauRow, marks_before }
 
 // A press that wanders fewer pixels than this is still a click.
 const click_slack = 6.0

@@ -4,7 +4,6 @@ import ../math/matrix { Matrix }
 import ../math/move { Move }
 import ../model/commentary { Line }
 import ../model/notation { Term, aligned_terms, formula_of, unknown_names }
-import ./tableau { width_in_ems }
 
 pub view Number(number: Fraction) {
   if number.is_negative() { "−" }
@@ -52,6 +51,18 @@ pub view Equation(row: [Fraction]) {
     <span>" = "</span>
     <span><Number number={row[last]}/></span>
   </span>
+}
+
+// A rough measure, for choosing a size of type that fits. Each digit is half an em wide, and is
+// shown twice.
+pub fn width_in_ems(matrix: Matrix) -> Int {
+  (for_labels, per_column) = (6, 4)
+  var ems = for_labels
+  for column in 0..matrix.width {
+    ems += per_column + (matrix.rows.map(row => row[column].digits()).max() else 1)
+  }
+
+  ems
 }
 
 // Equations stacked like a sum on paper, with a rule above the result.

@@ -3,7 +3,7 @@ import ../math/matrix { Cell, Matrix }
 import ../math/outcome { is_contradiction }
 import ../math/route { Step }
 import ../model/notation { row_name }
-import ./symbols { Equation, Number }
+import ./symbols { Equation, Number, width_in_ems }
 
 // The entries that a step of the method is about.
 pub data Marks { pivot: Cell? = none, cleared: Cell? = none }
@@ -21,18 +21,6 @@ pub fn marks_after(step: Step?) -> Marks {
 pub fn marks_before(step: Step?) -> Marks {
   some(Step { move: :swap(_, row), author: :method(pivot) }) = step else return marks_after(step)
   Marks { pivot: Cell { ..pivot, row } }
-}
-
-// A rough measure, for choosing a size of type that fits. Each digit is half an em wide, and is
-// shown twice.
-pub fn width_in_ems(matrix: Matrix) -> Int {
-  (for_labels, per_column) = (6, 4)
-  var ems = for_labels
-  for column in 0..matrix.width {
-    ems += per_column + (matrix.rows.map(row => row[column].digits()).max() else 1)
-  }
-
-  ems
 }
 
 // On a phone, a matrix that's this wide has its equations under it, and not beside it.
