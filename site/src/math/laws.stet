@@ -169,15 +169,19 @@ pub proof fn term_is_linear(
 }
 
 // u a + v (b + k a) = (u + v k) a + v b
-pub proof fn multiple_changes_hands(u: Rational, a: Rational, v: Rational, b: Rational, k: Rational) {
+pub proof fn multiple_changes_hands(
+  u: Rational,
+  a: Rational,
+  v: Rational,
+  b: Rational,
+  k: Rational,
+) {
   claim u.times(a).plus(v.times(b.plus(k.times(a)))) == u.plus(v.times(k)).times(a).plus(v.times(b))
 
   extra = v.times(k).times(a)
   distributive(v, b, k.times(a))
   times_is_associative(v, k, a)
-  prove u.plus(v.times(k)).times(a) == u.times(a).plus(extra) by {
-    distributive(a, u, v.times(k))
-  }
+  prove u.plus(v.times(k)).times(a) == u.times(a).plus(extra) by { distributive(a, u, v.times(k)) }
 
   plus_is_associative(u.times(a), extra, v.times(b))
 }

@@ -2,9 +2,7 @@
 import ./echelon { is_lone_one, is_reduced, lead }
 import ./fraction { Fraction, values_of }
 import ./laws
-import ./matrix {
-  Matrix, added, are_same_size, is_move, multiple_of, own_multiple_of, scaled,
-}
+import ./matrix { Matrix, added, are_same_size, is_move, multiple_of, own_multiple_of, scaled }
 import ./method { reduce }
 import ./move { Move }
 import ./rational { Rational, reciprocal, whole }

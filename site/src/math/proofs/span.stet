@@ -174,7 +174,13 @@ proof fn sums_follow_move(
   if move is :combine(_, _, own_factor, factor) {
     own = own_factor.value()
     laws.times_is_associative(weights[target], own, onto)
-    laws.multiple_changes_hands(weights[source], from, weights[target], own.times(onto), factor.value())
+    laws.multiple_changes_hands(
+      weights[source],
+      from,
+      weights[target],
+      own.times(onto),
+      factor.value(),
+    )
   }
 
   laws.commutative(term(after, weights, source, column), term(after, weights, target, column))
@@ -239,8 +245,16 @@ proof fn two_terms_differ(
     two_terms_differ(a, u, b, v, column, first, second, last)
   }
 
-  laws.regroups(weighted_sum(a, u, column, last), term(a, u, last, column), term(a, u, second, column))
-  laws.regroups(weighted_sum(b, v, column, last), term(b, v, last, column), term(b, v, second, column))
+  laws.regroups(
+    weighted_sum(a, u, column, last),
+    term(a, u, last, column),
+    term(a, u, second, column),
+  )
+  laws.regroups(
+    weighted_sum(b, v, column, last),
+    term(b, v, last, column),
+    term(b, v, second, column),
+  )
 }
 
 // Each row of the matrix that has a pivot is weighted by what `row` has in that pivot's column.
