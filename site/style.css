@@ -92,6 +92,17 @@ main {
 .math { font-family: var(--font-math); font-variant-emoji: text; }
 .scroller { max-width: 100%; overflow: auto hidden; }
 
+/* Its top and its width are fixed, so its buttons stay under the pointer as it grows. */
+.form-dialog {
+  width: 39rem;
+  max-width: calc(100vw - 1rem);
+  margin-top: 8vh;
+  max-height: 88vh;
+  background: var(--paper);
+}
+.form-dialog form { grid-template-columns: minmax(0, 1fr); max-width: none; }
+.form-dialog h2 { font: 700 1.5rem var(--font-math); }
+
 /* A line could otherwise break between a sign and its number. */
 .unbroken { white-space: nowrap; }
 

@@ -39,7 +39,7 @@ pub view Checker(on.close) {
     on.close()
   }
 
-  <dialog.AlertDialog class="checker" aria-label="Check my working" on.close={close()}>
+  <dialog.AlertDialog class="form-dialog checker" aria-label="Check my working" on.close={close()}>
     <form on.submit={send()}>
       <h2>"Check my working"</h2>
       <p class="why">

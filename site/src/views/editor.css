@@ -1,14 +1,3 @@
-/* Its top and its width are fixed, so the size buttons stay under the pointer as it grows. */
-.editor {
-  width: 39rem;
-  max-width: calc(100vw - 1rem);
-  margin-top: 8vh;
-  max-height: 88vh;
-  background: var(--paper);
-}
-form { grid-template-columns: minmax(0, 1fr); max-width: none; }
-h2 { font: 700 1.5rem var(--font-math); }
-
 .row { --gap: 0.5rem 1.5rem; }
 .stepper { display: flex; align-items: center; }
 .stepper span { min-width: 6.5rem; text-align: center; }

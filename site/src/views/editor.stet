@@ -36,7 +36,7 @@ pub view Editor(on.close) {
     on.close()
   }
 
-  <dialog.AlertDialog class="editor" aria-label="Enter a system" on.close={escape()}>
+  <dialog.AlertDialog class="form-dialog" aria-label="Enter a system" on.close={escape()}>
     <form on.submit={send()}>
       <h2>"Enter a system"</h2>
       <div class="row">
