@@ -127,10 +127,14 @@ pub fn propose(kind: Kind, source: Size, target: Size) {
   Window.focus("make-move")
 }
 
+// A Multiply has no row to use, but the student can go on to a kind of move that has. That should
+// be a different row, so it starts as the next one, or the top one after the last.
+pub fn propose_to_multiply(row: Size) { propose(:scale, (row + 1) % @matrix.height(), row) }
+
 pub fn take_over() {
   match @draft {
     some(begun) => propose(begun.kind, begun.source, begun.target)
-    none if @matrix.height() == 1 => propose(:scale, 0, 0)
+    none if @matrix.height() == 1 => propose_to_multiply(0)
     none => propose(:add, 0, 1)
   }
 }
@@ -139,13 +143,9 @@ pub fn choose_rows(source: Size, target: Size) {
   @draft = @draft?.with_rows(@matrix, source, target)
 }
 
-pub fn set_own_factor(text: Str) {
-  @draft = @draft.map(begun => Draft { ..begun, own_factor: text, is_chosen: true })
-}
+pub fn set_own_factor(text: Str) { @draft = @draft?.with_own_factor(text) }
 
-pub fn set_factor(text: Str) {
-  @draft = @draft.map(begun => Draft { ..begun, factor: text, is_chosen: true })
-}
+pub fn set_factor(text: Str) { @draft = @draft?.with_factor(text) }
 
 pub fn take_suggestion(way: Suggestion) { @draft = @draft?.with_suggestion(@matrix, way) }
 

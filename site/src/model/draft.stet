@@ -1,11 +1,12 @@
 // A move that the student is still putting together.
-import ../math/echelon { lead }
 import ../math/fraction { Fraction }
 import ../math/matrix { Matrix }
 import ../math/move { Move, Refusal }
 import ../math/numerals
 import ./notation { unknown_names }
-import ./suggestion { Suggestion, are_whole_ways_to_clear, ways_to_clear, whole_ways_to_clear }
+import ./suggestion {
+  Suggestion, are_whole_ways_to_clear, ways_to_clear, ways_to_lead_with_one, whole_ways_to_clear,
+}
 
 pub table Kind | label: Str {
   add          | "Add"
@@ -15,15 +16,17 @@ pub table Kind | label: Str {
 }
 
 // Multiplying uses only the target, and swapping has no use for the factor. Only combining gives
-// the target a factor of its own as well. `is_chosen` is for factors that the student typed, or
-// took from any suggestion but the first. Their values can't show that, since they may match the
-// first.
-pub data Draft {
-  kind: Kind,
-  source: Size,
-  target: Size,
-  own_factor: Text = "1",
-  factor: Text,
+// the target a factor of its own as well.
+//
+// The factors are the first suggestion for the rows, until the student chooses them by typing
+// either or by taking a later suggestion. Then both stay when the rows change. Their values can't
+// show that they were chosen, since they may match the first suggestion, so `is_chosen` does.
+pub type Draft {
+  pub readonly kind: Kind,
+  pub readonly source: Size,
+  pub readonly target: Size,
+  pub readonly own_factor: Text = "1",
+  pub readonly factor: Text,
   is_chosen: Bool = false,
 }
 
@@ -39,15 +42,23 @@ pub fn Draft.new(matrix: Matrix, kind: Kind, source: Size, target: Size) -> Draf
   plain.with_factors_of(best)
 }
 
+pub fn Draft.with_own_factor(self, typed: Str) -> Draft {
+  Draft { ..self, own_factor: typed, is_chosen: true }
+}
+
+pub fn Draft.with_factor(self, typed: Str) -> Draft {
+  Draft { ..self, factor: typed, is_chosen: true }
+}
+
 pub fn Draft.with_suggestion(self, matrix: Matrix, way: Suggestion) -> Draft {
   Draft { ..@with_factors_of(way), is_chosen: @suggestions(matrix).first() != way }
 }
 
 fn Draft.with_factors_of(self, way: Suggestion) -> Draft {
-  Draft { ..self, own_factor: "{way.own_factor}", factor: "{way.factor}" }
+  (own_factor, factor) = way.as_typed()
+  Draft { ..self, own_factor, factor }
 }
 
-// If the student chose either factor, both are kept. Otherwise they're suggested afresh.
 pub fn Draft.with_rows(self, matrix: Matrix, source: Size, target: Size) -> Draft {
   claim result.kind == @kind and result.source == source and result.target == target
   claim result.is_chosen == @is_chosen
@@ -70,12 +81,7 @@ pub fn Draft.suggestions(self, matrix: Matrix) -> List<Suggestion> {
 
   match @kind {
     :add => ways_to_clear(matrix.rows[@source], matrix.rows[@target])
-    :scale => match matrix.rows[@target].get(lead(matrix, @target)) {
-      some(first) if not first.is_one() => [
-        Suggestion { label: "Lead with 1", factor: first.reciprocal() },
-      ]
-      else => []
-    }
+    :scale => ways_to_lead_with_one(matrix.rows[@target])
     :swap => []
     :combine => whole_ways_to_clear(matrix.rows[@source], matrix.rows[@target])
   }

@@ -110,13 +110,13 @@ test "every Combine that's suggested clears its unknown, with whole factors that
   }
 }
 
-type Deed = suggest(Index) | retype(Small) | choose_rows(Index, Index)
+type Deed = suggest(Index) | retype(Small) | retype_own(Small) | choose_rows(Index, Index)
 
 // The entries are small, so that factors often match a suggestion for some other rows.
 test "factors that the student chose stay, and the others follow the rows" (
   entries: [[Small; 4]; 3],
   kind: Kind,
-  deeds: [Deed; 12],
+  deeds: [Deed; 16],
 ) {
   rows = Matrix { width: 4, rows: entries.map(row => row.map(entry => Fraction(entry))) }
   var plan = Draft(rows, kind, 0, 1), chosen: (Text, Text)? = none
@@ -128,8 +128,12 @@ test "factors that the student chose stay, and the others follow the rows" (
         chosen = if place % 3 == 0 { none } else { ("{way.own_factor}", "{way.factor}") }
       }
       :retype(factor) => {
-        plan = Draft { ..plan, factor: "{factor}", is_chosen: true }
-        chosen = (plan.own_factor, plan.factor)
+        chosen = (plan.own_factor, "{factor}")
+        plan = plan.with_factor("{factor}")
+      }
+      :retype_own(factor) => {
+        chosen = ("{factor}", plan.factor)
+        plan = plan.with_own_factor("{factor}")
       }
       :choose_rows(source, target) => plan = plan.with_rows(rows, source % 3, target % 3)
     }

@@ -1,4 +1,5 @@
-// The factors that are suggested for clearing an unknown from one row, by using another.
+// The factors that are suggested for making a row lead with 1, or for clearing one of its unknowns
+// by using another row.
 import ../math/fraction { Fraction }
 import ../math/laws
 import ../math/rational { Rational, whole }
@@ -8,6 +9,15 @@ part proofs/suggestion
 
 // Factors that would get something done.
 pub data Suggestion { key label: Text, own_factor: Fraction = Fraction(1), factor: Fraction }
+
+// Its own factor and then the other, as a student would type them.
+pub fn Suggestion.as_typed(self) -> (Text, Text) { ("{@own_factor}", "{@factor}") }
+
+pub fn ways_to_lead_with_one(row: [Fraction]) -> List<Suggestion> {
+  first = row.first_where(entry => not entry.is_zero()) else return []
+  if first.is_one() { return [] }
+  [Suggestion { label: "Lead with 1", factor: first.reciprocal() }]
+}
 
 pub fn ways_to_clear(source: [Fraction], target: [Fraction]) -> List<Suggestion> {
   proved require source.size == target.size and source.size > 0

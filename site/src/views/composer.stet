@@ -60,11 +60,10 @@ view Sentence(draft: Draft) {
   }
   <span class="suggestions">
     for suggestion in draft.suggestions(desk.matrix) {
-      (own_factor, factor) = ("{suggestion.own_factor}", "{suggestion.factor}")
       <button
         type="button"
         class="small pill"
-        aria-pressed={draft.own_factor == own_factor and draft.factor == factor}
+        aria-pressed={(draft.own_factor, draft.factor) == suggestion.as_typed()}
         on.click={desk.take_suggestion(suggestion)}
       >
         {suggestion.label}
@@ -96,7 +95,8 @@ view Factor(draft: Draft, label: Str = "Factor") {
 // A suggested factor can be very long, and there has to be room to change it.
 view FactorField(draft: Draft, label: Str, text: Str, on.retype: Text) {
   live longest = draft.suggestions(desk.matrix)
-      .map(way => max("{way.own_factor}".size, "{way.factor}".size))
+      .map(way => way.as_typed())
+      .map(((own_factor, factor)) => max(own_factor.size, factor.size))
       .max()
     else 0
 

@@ -118,7 +118,7 @@ fn put_down(event: PointerEvent) {
   if held.over is some(target) {
     desk.propose(:add, held.row, target)
   } else if not held.is_dragging {
-    desk.propose(:scale, (held.row + 1) % desk.matrix.height(), held.row)
+    desk.propose_to_multiply(held.row)
   }
 }
 
