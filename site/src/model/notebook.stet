@@ -97,56 +97,46 @@ pub fn Notebook.go_to(edit self, attempt: Size, position: Int) {
 }
 
 // Makes the student's move on the matrix that's showing, and lets the method finish from there.
+// If that route is listed already, this goes to it. Otherwise it takes the open route's place if
+// the student is carrying on with that, and is added to the list if not.
 pub fn Notebook.play(edit self, move: Move) {
-  claim succeeds == move.is_legal((old self).matrix().height())
-  claim if fails {
-    identical(self, old self)
-  } else {
-    is_move((old self).matrix(), move, @matrix())
-  }
+  spec before = old self
+  claim succeeds == move.is_legal(before.matrix().height())
+  claim if fails { identical(self, before) } else { is_move(before.matrix(), move, @matrix()) }
 
   // The move is written down as the student's, after the steps that led up to it.
   claim if succeeds {
-    @position == old @position + 1 and takes_over((old self).route(), old @position, move, @route())
+    @arrived_by(before.route().steps[..before.position] + [Step { move, author: :student }], before)
   }
 
-  // Only a route that was there already can have any of those moves written another way.
-  claim if succeeds and every earlier in old @attempts { earlier.route != @route() } {
-    @route().steps[..@position]
-      == (old self).route().steps[..old @position] + [Step { move, author: :student }]
+  // This says where the route is in the list, and that the others are left alone.
+  claim if succeeds and not @is_on_route_of(before) {
+    @chosen == if before.is_carrying_on() { before.chosen } else { before.attempts.size }
   }
 
-  // It's on a new route, or on the same one, unless another already had it.
-  claim @attempts.size == max(old @attempts.size, @chosen + 1) and @chosen <= old @attempts.size
-  claim every i, earlier in old @attempts {
-    if i != @chosen {
-      @attempts[i] == earlier
-    } else {
-      i == old @chosen or @attempts[i].route == earlier.route
-    }
-  }
+  claim @attempts.size == max(before.attempts.size, @chosen + 1)
+  claim every i, earlier in before.attempts { i == @chosen or @attempts[i] == earlier }
 
   var detour = branch_off(@route(), @position, move)
   finish(edit detour)
   proof every_route_ends_at_the_same_matrix(detour, @route())
-  is_still_writing = @chosen > 0 and @position == @attempts[@chosen].written and not @is_at_end()
   position = @position + 1
-  if @attempts.find_where(attempt => attempt.route.is_same_as(detour)) is some(same) {
-    @go_to(same, position)
-  } else if is_still_writing {
-    @attempts[@chosen] = Attempt { route: detour, written: position }
-    @position = position
-  } else {
-    @attempts.push(Attempt { route: detour, written: position })
-    @go_to(@attempts.size - 1, position)
-  }
+  place = if @is_carrying_on() { @chosen } else { @attempts.size }
+  listed = @include(Attempt { route: detour, written: position }, place)
+  @go_to(listed, position)
+}
+
+// The student is at the last written step of a route of their own, partway along it. What's ahead
+// is only the method's plan, so a move here loses nothing by replacing it. Anywhere else, they'd
+// lose steps that are written, a route that's finished, or the method's own.
+fn Notebook.is_carrying_on(self) -> Bool {
+  @chosen > 0 and @position == @attempts[@chosen].written and not @is_at_end()
 }
 
 // Lets the method finish these moves of the student's, and goes to the step where they leave off.
 pub fn Notebook.follow(edit self, begun: Route) {
   require begun.start() == @system()
-  claim @route().retraces(begun) and @position == begun.steps.size
-  claim @route().continues(begun) or @chosen < old @attempts.size
+  claim @arrived_by(begun.steps, old self) and @route().matrices[..@position + 1] == begun.matrices
 
   // Every route stays as it was, and there's one more at most. With no moves, there's no more.
   claim every i, earlier in old @attempts { @attempts[i].route == earlier.route }
@@ -160,8 +150,22 @@ pub fn Notebook.follow(edit self, begun: Route) {
   var whole = begun
   finish(edit whole)
   proof every_route_ends_at_the_same_matrix(whole, @attempts[0].route)
-  listed = @include(Attempt { route: whole, written: 0 })
+  listed = @include(Attempt { route: whole, written: 0 }, @attempts.size)
   @go_to(listed, begun.steps.size)
+}
+
+// These are the steps up to the one that's showing. A route keeps the wording that it was first
+// made in, so one that `before` had may word them another way. Any other has them word for word.
+pub spec fn Notebook.arrived_by(self, steps: [Step], before: Notebook) -> Bool {
+  @position == steps.size and every i, step in steps {
+    listed = @route().steps[i]
+    if @is_on_route_of(before) { listed.is_same_as(step) } else { listed == step }
+  }
+}
+
+// The open route was already there in `before`, at the same place in the list.
+pub spec fn Notebook.is_on_route_of(self, before: Notebook) -> Bool {
+  @chosen < before.attempts.size and before.attempts[@chosen].route == @route()
 }
 
 // Adds the route on which the student took these turns, and the method made all the other moves.
@@ -208,26 +212,29 @@ pub fn Notebook.take_in(edit self, other: Notebook) {
 
   for theirs in other.attempts {
     proof every_route_ends_at_the_same_matrix(theirs.route, @attempts[0].route)
-    _ = @include(theirs)
+    _ = @include(theirs, @attempts.size)
   }
 }
 
-// Returns the route's place in the list.
-fn Notebook.include(edit self, extra: Attempt) -> Size {
+// Returns where the route is listed. If it isn't yet, it goes at `place`, which is the end of the
+// list or else has a route that it replaces.
+fn Notebook.include(edit self, take extra: Attempt, place: Size) -> Size {
   proved require extra.route.start() == @system() and extra.route.end() == @attempts[0].route.end()
+  proved require place == @attempts.size
+    or (0 < place < @attempts.size and keeps_what_is_written([@attempts[place]], [extra]))
   claim @chosen == old @chosen and @position == old @position
   claim includes(@attempts, extra)
   claim result < @attempts.size <= old @attempts.size + 1
     and @attempts[result].route.is_same_as(extra.route)
-  claim every i, earlier in old @attempts { @attempts[i].route == earlier.route }
+  claim every i, earlier in old @attempts { i == place or @attempts[i].route == earlier.route }
 
   if @attempts.find_where(attempt => attempt.route.is_same_as(extra.route)) is some(same) {
     @attempts[same].written = max(@attempts[same].written, extra.written)
-    same
-  } else {
-    @attempts.push(extra)
-    @attempts.size - 1
+    return same
   }
+
+  if place < @attempts.size { @attempts[place] = extra } else { @attempts.push(extra) }
+  place
 }
 
 pub spec fn includes(attempts: [Attempt], wanted: Attempt) -> Bool {
@@ -250,14 +257,7 @@ pub fn Notebook.erase(edit self, attempt: Size) {
   _ = @attempts.remove(attempt)
 }
 
-// The detour follows a route for `position` steps, and then has this move of the student's.
-pub spec fn takes_over(from: Route, position: Size, move: Move, detour: Route) -> Bool {
-  position <= from.steps.size
-    and position < detour.steps.size
-    and detour.steps[position].is_same_as(Step { move, author: :student })
-    and every step in 0..position { detour.steps[step].is_same_as(from.steps[step]) }
-}
-
+// Follows a route for `position` steps, and then has this move of the student's.
 fn branch_off(from: Route, position: Size, move: Move) -> Route {
   proved require position <= from.steps.size
   claim succeeds == move.is_legal(from.start().height())
