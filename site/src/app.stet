@@ -3,7 +3,7 @@ import icons { Icon }
 import widgets/shortcuts
 import widgets/toasts
 import widgets/tooltips
-import ./desk
+import ./state/desk
 import ./keys { Action, commands }
 import ./model/examples { Example }
 import ./views/bench { Bench }

@@ -1,6 +1,6 @@
 // The workbench has the controls, the matrix, and what happens to it next.
 import icons { Icon }
-import ../desk
+import ../state/desk
 import ../math/outcome { contradiction_in }
 import ../math/route { Step }
 import ../model/commentary { calculation }

@@ -1,7 +1,7 @@
 // The dialog in which a student types the working that's to be checked.
 import extra/code_view
 import widgets/dialog
-import ../desk
+import ../state/desk
 import ../model/transcript { BadLine }
 
 pub view Checker(on.close) {

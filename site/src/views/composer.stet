@@ -1,5 +1,5 @@
 // The form in which a student sets up a move, and sees what it would do.
-import ../desk
+import ../state/desk
 import ../model/commentary { calculation }
 import ../model/draft { Draft, Kind }
 import ./symbols { Calculation }

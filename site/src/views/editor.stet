@@ -2,7 +2,7 @@
 import browser
 import icons { Icon }
 import widgets/dialog
-import ../desk
+import ../state/desk
 import ../model/grid { BadCell, Grid, Side, max_side, right_side }
 import ../model/notation { unknown_names }
 

@@ -1,7 +1,7 @@
 // The written record of the chosen route, which the page heads "Working". Each move is beside the
 // equations that it led to.
 import icons { Icon }
-import ../desk
+import ../state/desk
 import ../math/route { Step }
 import ../math/trace { origins }
 import ../model/notation { row_name }

@@ -1,5 +1,5 @@
 // A system in two or three unknowns, drawn as lines or planes.
-import ../desk
+import ../state/desk
 import ../geometry/frame { Frame, vector_of }
 import ../geometry/plane { Plane }
 import ../model/notation { equation_text, row_name }

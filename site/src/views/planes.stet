@@ -1,6 +1,6 @@
 // Three unknowns, in a box that can be turned.
 import extra/gestures
-import ../desk
+import ../state/desk
 import ../geometry/frame { vector_of }
 import ../geometry/plane { Plane, facets }
 import ../geometry/vector { Vector, axes }

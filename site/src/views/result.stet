@@ -1,5 +1,5 @@
 // What the reduced matrix says about the system.
-import ../desk
+import ../state/desk
 import ../geometry/frame { free_range }
 import ../math/fraction { Fraction }
 import ../math/outcome { Direction }

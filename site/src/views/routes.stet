@@ -1,7 +1,7 @@
 // A map of every route that's been tried. They part where the student took over, and meet at the
 // end.
 import icons { Icon }
-import ../desk
+import ../state/desk
 import ../math/route { Step }
 import ../model/lanes { lanes_of }
 import ../model/notation { move_text }

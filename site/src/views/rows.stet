@@ -1,7 +1,7 @@
 // The matrix that's being worked on, whose rows can be dragged onto each other.
 import icons { Icon }
 import page
-import ../desk
+import ../state/desk
 import ../model/notation { row_name }
 import ./symbols { width_in_ems }
 import ./tableau { Marks, Tableau, TableauRow, marks_before }

@@ -1,6 +1,6 @@
 // What "Check my working" found.
 import icons { Icon }
-import ../desk
+import ../state/desk
 import ../math/matrix { Matrix }
 import ../model/answer { substitutions }
 import ../model/notation { number_text, row_name }

@@ -1,5 +1,5 @@
 import test_tabs { BrowserTab, css, open_tab }
-import ./helpers { enter, equations, fragment_of, make_move, saved, step }
+import ../helpers { enter, equations, fragment_of, make_move, saved, step }
 
 with test_tabs
 

@@ -1,17 +1,17 @@
 // The page's state, and everything that can be done to it.
 import router
 import widgets/toasts
-import ./math/matrix { Matrix }
-import ./math/move { Move }
-import ./math/trace
-import ./model/answer { solution_with }
-import ./model/draft { Draft, Kind }
-import ./model/examples { Example }
-import ./model/link
-import ./model/notebook { Notebook }
-import ./model/review { Review }
-import ./model/suggestion { Suggestion }
-import ./model/transcript
+import ../math/matrix { Matrix }
+import ../math/move { Move }
+import ../math/trace
+import ../model/answer { solution_with }
+import ../model/draft { Draft, Kind }
+import ../model/examples { Example }
+import ../model/link
+import ../model/notebook { Notebook }
+import ../model/review { Review }
+import ../model/suggestion { Suggestion }
+import ../model/transcript
 
 const time_per_step = 1800ms
 
