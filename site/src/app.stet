@@ -4,6 +4,7 @@ import widgets/shortcuts
 import widgets/toasts
 import widgets/tooltips
 import ./state/desk
+import ./state/findings
 import ./keys { Action, commands }
 import ./model/examples { Example }
 import ./views/bench { Bench }
@@ -44,7 +45,7 @@ view Page() {
       <span class="muted">"or try"</span>
       <Examples/>
     </div>
-    if desk.checked is some(latest) {
+    if findings.showing is some(latest) {
       <Verdict review={latest.review} moves_left={latest.moves_left}/>
     }
     <div class="spread">

@@ -3,20 +3,17 @@ import router
 import widgets/toasts
 import ../math/matrix { Matrix }
 import ../math/move { Move }
+import ../math/route { Route }
 import ../math/trace
 import ../model/answer { solution_with }
 import ../model/draft { Draft, Kind }
 import ../model/examples { Example }
 import ../model/link
 import ../model/notebook { Notebook }
-import ../model/review { Review }
 import ../model/suggestion { Suggestion }
-import ../model/transcript
+import ./findings
 
 const time_per_step = 1800ms
-
-// `moves_left` is how many the method makes after the last right matrix.
-pub data Checked { review: Review, moves_left: Int }
 
 pub var book = link.decode(router.fragment()) else first_example()
 pub var is_playing = false
@@ -28,12 +25,6 @@ pub var just_made: Move? = none
 // The values that are being tried for a family's free variables, by column.
 pub var free_values = Map<Int, Int>()
 
-// Each system's text for "Check my working", which is kept until a reload.
-var workings = Map<Matrix, Text>()
-
-// The verdict that's showing, which is always on the open system.
-pub var checked: Checked? = none
-
 pub live system = @book.system()
 pub live outcome = @book.outcome()
 pub live solution = solution_with(@outcome, @free_values)
@@ -43,25 +34,11 @@ pub live origins = trace.origins(@route, @book.position)
 
 pub fn open(start: Matrix) { put_away_for(Notebook(start)) }
 
-// If the text can't be read, this fails and changes nothing.
-pub fn check(working: Str) {
-  review = Review(transcript.parse(working))
-
-  // Checked text belongs to the system that it starts with, even if it had been left on this one.
-  if @workings.get(@system) == working { _ = @workings.swap_remove(@system) }
-  keep_working(review.route.start(), working)
-  if review.route.start() != @system { open(review.route.start()) }
+pub fn follow(begun: Route) {
   interrupt()
-  @book.follow(review.route)
-  @checked = Checked { review, moves_left: @book.length() - @book.position }
+  @book.follow(begun)
   remember()
 }
-
-pub fn working_on(start: Matrix) -> Text { @workings.get(start) else transcript.write(start) }
-
-pub fn keep_working(start: Matrix, text: Str) { @workings[start] = text }
-
-pub fn put_verdict_away() { @checked = none }
 
 pub fn set_free_value(column: Size, value: Int) { @free_values[column] = value }
 
@@ -169,8 +146,8 @@ fn first_example() -> Notebook { Notebook(Example.three_planes.system()) }
 fn show(next: Notebook) {
   interrupt()
   @book = next
-  @checked = none
   @free_values = Map()
+  findings.put_away()
 }
 
 // The notebook is kept in the address, so it outlasts a reload and can be sent to someone.

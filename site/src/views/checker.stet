@@ -2,30 +2,45 @@
 import extra/code_view
 import widgets/dialog
 import ../state/desk
+import ../state/findings
+import ../model/folder { Folder }
+import ../model/review { Review }
 import ../model/transcript { BadLine }
 
-pub view Checker(on.close) {
-  var system = desk.system
-  var text = desk.working_on(@system)
+// This outlasts the dialog, so each system keeps its text until a reload.
+var folder = Folder(desk.system)
 
+task follow_system {
+  restart on desk.system
+
+  @folder.turn_to(desk.system)
+}
+
+// If the text can't be read, this fails and changes nothing.
+fn check() {
+  review = Review(transcript.parse(@folder.text))
+  start = review.route.start()
+  @folder.hand_over(start)
+  if start != desk.system { desk.open(start) }
+  desk.follow(review.route)
+  findings.show(review, desk.book.length() - desk.book.position)
+}
+
+pub view Checker(on.close) {
   // Half-typed text isn't complained about until the form has been sent.
   var was_sent = false
-  live problem: BadLine? = if @was_sent { transcript.first_problem(@text) } else { none }
+  live problem: BadLine? = if @was_sent { transcript.first_problem(@folder.text) } else { none }
 
   // The browser's Back can open another system while the box is open.
-  task follow_system {
+  task forget_sending {
     restart on desk.system
 
-    if desk.system == @system { return }
-    desk.keep_working(@system, @text)
-    @system = desk.system
-    @text = desk.working_on(@system)
     @was_sent = false
   }
 
   fn send() {
     @was_sent = true
-    desk.check(@text) catch _ {
+    check() catch _ {
       Window.focus("typed-working")
       return
     }
@@ -35,7 +50,7 @@ pub view Checker(on.close) {
   }
 
   fn close() {
-    desk.keep_working(@system, @text)
+    @folder.leave()
     on.close()
   }
 
@@ -52,9 +67,9 @@ pub view Checker(on.close) {
         aria-invalid={@problem is not none}
         autofocus
         indent=""
-        marks={marks_for(@problem, @text)}
+        marks={marks_for(@problem, @folder.text)}
         on.keydown={leave_on_tab(event)}
-        value={edit @text}
+        value={edit @folder.text}
       />
       if @problem is some(bad) {
         <p class="danger" role="alert">"Line {bad.number}: {bad.message}"</p>

@@ -1,6 +1,7 @@
 // What "Check my working" found.
 import icons { Icon }
 import ../state/desk
+import ../state/findings
 import ../math/matrix { Matrix }
 import ../model/answer { substitutions }
 import ../model/notation { number_text, row_name }
@@ -23,7 +24,7 @@ pub view Verdict(review: Review, moves_left: Int) {
       <button
         class="ghost small icon"
         aria-label="Put the verdict away"
-        on.click={desk.put_verdict_away()}
+        on.click={findings.put_away()}
       >
         <Icon name={icons.x}/>
       </button>
