@@ -5,6 +5,7 @@ import widgets/toasts
 import widgets/tooltips
 import ./state/desk
 import ./state/findings
+import ./state/undo
 import ./keys { Action, commands }
 import ./model/examples { Example }
 import ./views/bench { Bench }
@@ -67,7 +68,7 @@ view Examples() {
     <button
       class="small pill"
       aria-pressed={example.system() == desk.system}
-      on.click={desk.open(example.system())}
+      on.click={undo.open(example.system())}
     >
       {example.title}
     </button>

@@ -1,5 +1,5 @@
 // What the page tests share.
-import test_tabs { BrowserTab, css }
+import test_tabs { BrowserTab, css, open_tab }
 import ./math/helpers as math { as_typed }
 import ./model/link
 import ./model/notation { unknown_names }
@@ -66,4 +66,16 @@ pub fn check_working(tab: BrowserTab, working: Str) {
   tab.click("Check my working")
   tab.type("Your matrices", as_typed(working))
   tab.click("Check it")
+}
+
+// On "Two lines", the student has one route, which begins with a swap.
+pub fn after_a_swap() -> BrowserTab {
+  tab = open_tab("/")
+  tab.click("Two lines")
+  make_move(tab, "Swap")
+  tab
+}
+
+pub fn shows_the_swap(tab: BrowserTab) -> Bool {
+  equations(tab) == ["4x−y=2", "2x+3y=7"] and tab.count(css(".stop.yours")) == 1
 }

@@ -1,21 +1,17 @@
 // The page's state, and everything that can be done to it.
-import router
-import widgets/toasts
-import ../math/matrix { Matrix }
 import ../math/move { Move }
 import ../math/route { Route }
 import ../math/trace
 import ../model/answer { solution_with }
 import ../model/draft { Draft, Kind }
-import ../model/examples { Example }
-import ../model/link
 import ../model/notebook { Notebook }
 import ../model/suggestion { Suggestion }
+import ./address
 import ./findings
 
 const time_per_step = 1800ms
 
-pub var book = link.decode(router.fragment()) else first_example()
+pub var book = address.first_notebook()
 pub var is_playing = false
 pub var draft: Draft? = none
 
@@ -32,12 +28,10 @@ pub live route = @book.route()
 pub live matrix = @book.matrix()
 pub live origins = trace.origins(@route, @book.position)
 
-pub fn open(start: Matrix) { put_away_for(Notebook(start)) }
-
 pub fn follow(begun: Route) {
   interrupt()
   @book.follow(begun)
-  remember()
+  address.save(@book)
 }
 
 pub fn set_free_value(column: Size, value: Int) { @free_values[column] = value }
@@ -45,14 +39,7 @@ pub fn set_free_value(column: Size, value: Int) { @free_values[column] = value }
 pub fn go_to(attempt: Size, position: Int) {
   interrupt()
   @book.go_to(attempt, position)
-  remember()
-}
-
-pub fn erase(attempt: Size) {
-  offer_undo("Route {attempt} was erased.", @book)
-  var without = copy @book
-  without.erase(attempt)
-  turn_to(without)
+  address.save(@book)
 }
 
 pub fn rewind_to(position: Int) { go_to(@book.chosen, position) }
@@ -90,7 +77,7 @@ task play_on {
 fn advance() {
   @just_made = @book.next_step()?.move
   @book.go_to(@book.chosen, @book.position + 1)
-  remember()
+  address.save(@book)
 }
 
 pub fn propose(kind: Kind, source: Size, target: Size) {
@@ -131,7 +118,7 @@ pub fn play_draft() {
   interrupt()
   @book.play(move)
   @just_made = move
-  remember()
+  address.save(@book)
 }
 
 // Stops the method, and drops any move that's half made.
@@ -141,62 +128,21 @@ pub fn interrupt() {
   @just_made = none
 }
 
-fn first_example() -> Notebook { Notebook(Example.three_planes.system()) }
+// Replaces the notebook in a way that the browser's Back button undoes.
+pub fn turn_to(next: Notebook) {
+  show(next)
+  address.save_as_new(@book)
+}
+
+task follow_address {
+  restart on address.text
+
+  if address.other_than(@book) is some(linked) { show(linked) }
+}
 
 fn show(next: Notebook) {
   interrupt()
   @book = next
   @free_values = Map()
   findings.put_away()
-}
-
-// The notebook is kept in the address, so it outlasts a reload and can be sent to someone.
-fn remember() { router.replace("#{link.encode(@book)}") }
-
-// Replaces the notebook in a way that the browser's Back button undoes.
-fn turn_to(next: Notebook) {
-  show(next)
-  router.step("#{link.encode(@book)}")
-}
-
-fn put_away_for(next: Notebook) {
-  earlier = copy @book
-  turn_to(next)
-  was_entered = not Example.all.any(example => example.system() == earlier.system())
-  if earlier.attempts.size > 1 {
-    offer_undo("Your routes were put away.", earlier)
-  } else if was_entered and earlier.system() != next.system() {
-    offer_undo("Your last system was put away.", earlier)
-  }
-}
-
-action offer_undo(notice: Text, earlier: Notebook) {
-  restart if running
-
-  if await toasts.show_with_button(notice, "Undo") { bring_back(earlier) }
-}
-
-// The student may have done more since Undo was offered, and that mustn't be lost either.
-fn bring_back(earlier: Notebook) {
-  later = @book
-  if earlier.system() == later.system() {
-    var both = copy earlier
-    both.take_in(later)
-    turn_to(both)
-  } else {
-    put_away_for(earlier)
-  }
-}
-
-task follow_address {
-  restart on router.fragment()
-
-  text = router.fragment()
-  if text == link.encode(@book) { return }
-  linked = link.decode(text)
-  if linked is none and text != "" {
-    toasts.show("That link is damaged, so here’s an example instead.", kind: :warning)
-  }
-
-  show(linked else first_example())
 }

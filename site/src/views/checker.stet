@@ -3,6 +3,7 @@ import extra/code_view
 import widgets/dialog
 import ../state/desk
 import ../state/findings
+import ../state/undo
 import ../model/folder { Folder }
 import ../model/review { Review }
 import ../model/transcript { BadLine }
@@ -21,7 +22,7 @@ fn check() {
   review = Review(transcript.parse(@folder.text))
   start = review.route.start()
   @folder.hand_over(start)
-  if start != desk.system { desk.open(start) }
+  if start != desk.system { undo.open(start) }
   desk.follow(review.route)
   findings.show(review, desk.book.length() - desk.book.position)
 }

@@ -3,6 +3,7 @@ import browser
 import icons { Icon }
 import widgets/dialog
 import ../state/desk
+import ../state/undo
 import ../model/grid { BadCell, Grid, Side, max_side, right_side }
 import ../model/notation { unknown_names }
 
@@ -23,7 +24,7 @@ pub view Editor(on.close) {
       return
     }
 
-    desk.open(system)
+    undo.open(system)
     close(none)
   }
 

@@ -2,6 +2,7 @@
 // end.
 import icons { Icon }
 import ../state/desk
+import ../state/undo
 import ../math/route { Step }
 import ../model/lanes { lanes_of }
 import ../model/notation { move_text }
@@ -58,7 +59,7 @@ view Name(lane: Size) {
       <span class="why">{attempt.route.steps.size.with_noun("move", "moves")}</span>
     </button>
     if lane > 0 {
-      <button class="ghost small icon" aria-label="Erase route {lane}" on.click={desk.erase(lane)}>
+      <button class="ghost small icon" aria-label="Erase route {lane}" on.click={undo.erase(lane)}>
         <Icon name={icons.x}/>
       </button>
     }
