@@ -3,11 +3,13 @@ import icons { Icon }
 import widgets/shortcuts
 import widgets/toasts
 import widgets/tooltips
-import ./state/desk
-import ./state/findings
-import ./state/undo
 import ./keys { Action, commands }
 import ./model/examples { Example }
+import ./state/desk
+import ./state/drafting
+import ./state/findings
+import ./state/playing
+import ./state/undo
 import ./views/bench { Bench }
 import ./views/checker { Checker }
 import ./views/editor { Editor }
@@ -87,14 +89,14 @@ fn is_focus_on_scroller() -> Bool {
 }
 
 fn run(chosen: Action) {
-  if chosen != :play { desk.pause() }
+  if chosen != :play { playing.pause() }
   match chosen {
     :next => desk.step_forward()
     :back => desk.step_back()
     :finish => desk.finish()
     :rewind => desk.rewind_to(0)
-    :play => desk.toggle_playing()
-    :take_over => desk.take_over()
+    :play => playing.toggle()
+    :take_over => drafting.take_over()
     :cancel => desk.interrupt()
     :enter_system => @is_editing = true
     :help => @shows_help = true
@@ -102,7 +104,7 @@ fn run(chosen: Action) {
 }
 
 fn open_checker() {
-  desk.pause()
+  playing.pause()
   @is_checking = true
 }
 

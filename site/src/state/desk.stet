@@ -1,19 +1,18 @@
-// The page's state, and everything that can be done to it.
+// The open notebook, and the ways to move about in it. Each change is saved in the address.
 import ../math/move { Move }
 import ../math/route { Route }
 import ../math/trace
 import ../model/answer { solution_with }
-import ../model/draft { Draft, Kind }
+import ../model/draft { Draft }
 import ../model/notebook { Notebook }
-import ../model/suggestion { Suggestion }
 import ./address
 import ./findings
 
-const time_per_step = 1800ms
+// Starting to play drops a move that's half made, and starting a move stops the playing.
+pub type Mode = idle | playing | drafting(Draft)
 
 pub var book = address.first_notebook()
-pub var is_playing = false
-pub var draft: Draft? = none
+pub var mode = Mode.idle
 
 // The move to animate. There's none after a jump or a rewind.
 pub var just_made: Move? = none
@@ -28,10 +27,12 @@ pub live route = @book.route()
 pub live matrix = @book.matrix()
 pub live origins = trace.origins(@route, @book.position)
 
-pub fn follow(begun: Route) {
-  interrupt()
-  @book.follow(begun)
-  address.save(@book)
+pub fn set_mode(next: Mode) { @mode = next }
+
+// Stops the method, and drops any move that's half made.
+pub fn interrupt() {
+  @mode = :idle
+  @just_made = none
 }
 
 pub fn set_free_value(column: Size, value: Int) { @free_values[column] = value }
@@ -53,79 +54,24 @@ pub fn step_forward() {
   advance()
 }
 
-// Playing from the end starts again from the beginning.
-pub fn toggle_playing() {
-  was_playing = @is_playing
-  interrupt()
-  if was_playing { return }
-  if @book.is_at_end() { rewind_to(0) } else { advance() }
-  @is_playing = not @book.is_at_end()
-}
-
-pub fn pause() { @is_playing = false }
-
-task play_on {
-  run while @is_playing
-
-  loop {
-    await sleep(time_per_step)
-    advance()
-    @is_playing = not @book.is_at_end()
-  }
-}
-
-fn advance() {
+// Takes the next step, and leaves the mode as it is.
+pub fn advance() {
   @just_made = @book.next_step()?.move
   @book.go_to(@book.chosen, @book.position + 1)
   address.save(@book)
 }
 
-pub fn propose(kind: Kind, source: Size, target: Size) {
-  is_under_way =
-    @draft is some(begun) and (begun.kind, begun.source, begun.target) == (kind, source, target)
-  if not is_under_way {
-    interrupt()
-    @draft = Draft(@matrix, kind, source, target)
-  }
-
-  Window.focus("make-move")
-}
-
-// A Multiply has no row to use, but the student can go on to a kind of move that has. That should
-// be a different row, so it starts as the next one, or the top one after the last.
-pub fn propose_to_multiply(row: Size) { propose(:scale, (row + 1) % @matrix.height(), row) }
-
-pub fn take_over() {
-  match @draft {
-    some(begun) => propose(begun.kind, begun.source, begun.target)
-    none if @matrix.height() == 1 => propose_to_multiply(0)
-    none => propose(:add, 0, 1)
-  }
-}
-
-pub fn choose_rows(source: Size, target: Size) {
-  @draft = @draft?.with_rows(@matrix, source, target)
-}
-
-pub fn set_own_factor(text: Str) { @draft = @draft?.with_own_factor(text) }
-
-pub fn set_factor(text: Str) { @draft = @draft?.with_factor(text) }
-
-pub fn take_suggestion(way: Suggestion) { @draft = @draft?.with_suggestion(@matrix, way) }
-
-pub fn play_draft() {
-  some(:legal(move)) = @draft?.legality(@matrix) else return
+pub fn make_move(move: Move) {
   interrupt()
   @book.play(move)
   @just_made = move
   address.save(@book)
 }
 
-// Stops the method, and drops any move that's half made.
-pub fn interrupt() {
-  @draft = none
-  @is_playing = false
-  @just_made = none
+pub fn follow(begun: Route) {
+  interrupt()
+  @book.follow(begun)
+  address.save(@book)
 }
 
 // Replaces the notebook in a way that the browser's Back button undoes.

@@ -1,16 +1,18 @@
 // The workbench has the controls, the matrix, and what happens to it next.
 import icons { Icon }
-import ../state/desk
 import ../math/outcome { contradiction_in }
 import ../math/route { Step }
 import ../model/commentary { calculation }
 import ../model/notation { equation_text }
+import ../state/desk
+import ../state/drafting
+import ../state/playing
+import ./account
 import ./account { Account }
 import ./composer { Composer }
 import ./result { Result }
 import ./rows { Rows }
 import ./symbols { Calculation }
-import ./account
 
 pub view Bench() {
   <section id="bench" class="sheet bench" aria-label="Workbench" tabindex="-1">
@@ -19,7 +21,7 @@ pub view Bench() {
       <Controls/>
     </header>
     <Rows/>
-    if desk.draft is some(draft) {
+    if drafting.draft is some(draft) {
       <Composer draft={draft}/>
     } else if desk.book.next_step() is some(step) {
       <NextMove step={step}/>
@@ -45,12 +47,8 @@ view Controls() {
     <button class="ghost" disabled={@is_at_start} on.click={desk.step_back()}>
       <Icon name={icons.chevron_left}/>"Back"
     </button>
-    <button
-      class="primary play"
-      disabled={desk.book.length() == 0}
-      on.click={desk.toggle_playing()}
-    >
-      if desk.is_playing {
+    <button class="primary play" disabled={desk.book.length() == 0} on.click={playing.toggle()}>
+      if playing.is_on {
         <Icon name={icons.pause}/>"Pause"
       } else if desk.book.is_at_end() {
         <Icon name={icons.rotate_ccw}/>"Replay"

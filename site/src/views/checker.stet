@@ -1,12 +1,12 @@
 // The dialog in which a student types the working that's to be checked.
 import extra/code_view
 import widgets/dialog
-import ../state/desk
-import ../state/findings
-import ../state/undo
 import ../model/folder { Folder }
 import ../model/review { Review }
 import ../model/transcript { BadLine }
+import ../state/desk
+import ../state/findings
+import ../state/undo
 
 // This outlasts the dialog, so each system keeps its text until a reload.
 var folder = Folder(desk.system)

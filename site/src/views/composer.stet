@@ -1,7 +1,8 @@
 // The form in which a student sets up a move, and sees what it would do.
-import ../state/desk
 import ../model/commentary { calculation }
 import ../model/draft { Draft, Kind }
+import ../state/desk
+import ../state/drafting
 import ./symbols { Calculation }
 
 const room_to_type = 40
@@ -9,7 +10,7 @@ const room_to_type = 40
 pub view Composer(draft: Draft) {
   live legality = draft.legality(desk.matrix)
 
-  <form class="panel composer" aria-label="Your move" on.submit={desk.play_draft()}>
+  <form class="panel composer" aria-label="Your move" on.submit={drafting.confirm()}>
     <div class="prose">
       <div class="phrase">
         <h3 class="eyebrow yours">"Your move"</h3>
@@ -37,7 +38,7 @@ view Kinds(draft: Draft) {
         type="button"
         class="small"
         aria-pressed={kind == draft.kind}
-        on.click={desk.propose(kind, draft.source, draft.target)}
+        on.click={drafting.propose(kind, draft.source, draft.target)}
       >
         {kind.label}
       </button>
@@ -64,7 +65,7 @@ view Sentence(draft: Draft) {
         type="button"
         class="small pill"
         aria-pressed={(draft.own_factor, draft.factor) == suggestion.as_typed()}
-        on.click={desk.take_suggestion(suggestion)}
+        on.click={drafting.take_suggestion(suggestion)}
       >
         {suggestion.label}
       </button>
@@ -79,7 +80,7 @@ view Combination(draft: Draft) {
       draft={draft}
       label="Factor for the row to change"
       text={draft.own_factor}
-      on.retype={desk.set_own_factor(value)}
+      on.retype={drafting.set_own_factor(value)}
     />
     "times itself,"
   </span>
@@ -89,7 +90,12 @@ view Combination(draft: Draft) {
 }
 
 view Factor(draft: Draft, label: Str = "Factor") {
-  <FactorField draft={draft} label={label} text={draft.factor} on.retype={desk.set_factor(value)}/>
+  <FactorField
+    draft={draft}
+    label={label}
+    text={draft.factor}
+    on.retype={drafting.set_factor(value)}
+  />
 }
 
 // A suggested factor can be very long, and there has to be room to change it.
@@ -113,7 +119,7 @@ view Source(draft: Draft) {
   <RowChoice
     label="Row to use"
     row={draft.source}
-    on.choose={desk.choose_rows(value, draft.target)}
+    on.choose={drafting.choose_rows(value, draft.target)}
   />
 }
 
@@ -121,7 +127,7 @@ view Target(draft: Draft) {
   <RowChoice
     label="Row to change"
     row={draft.target}
-    on.choose={desk.choose_rows(draft.source, value)}
+    on.choose={drafting.choose_rows(draft.source, value)}
   />
 }
 

@@ -2,10 +2,10 @@
 import browser
 import icons { Icon }
 import widgets/dialog
-import ../state/desk
-import ../state/undo
 import ../model/grid { BadCell, Grid, Side, max_side, right_side }
 import ../model/notation { unknown_names }
+import ../state/desk
+import ../state/undo
 
 // Escape is easy to press by mistake, so what had been typed is kept for the next time.
 var set_aside: Grid? = none

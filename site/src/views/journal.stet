@@ -1,10 +1,10 @@
 // The written record of the chosen route, which the page heads "Working". Each move is beside the
 // equations that it led to.
 import icons { Icon }
-import ../state/desk
 import ../math/route { Step }
 import ../math/trace { origins }
 import ../model/notation { row_name }
+import ../state/desk
 import ./account { Account }
 import ./tableau { Tableau, TableauRow, marks_after }
 

@@ -1,8 +1,8 @@
 // A system in two or three unknowns, drawn as lines or planes.
-import ../state/desk
 import ../geometry/frame { Frame, vector_of }
 import ../geometry/plane { Plane }
 import ../model/notation { equation_text, row_name }
+import ../state/desk
 import ./lines { Lines }
 import ./planes { Planes }
 

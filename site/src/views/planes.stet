@@ -1,10 +1,10 @@
 // Three unknowns, in a box that can be turned.
 import extra/gestures
-import ../state/desk
 import ../geometry/frame { vector_of }
 import ../geometry/plane { Plane, facets }
 import ../geometry/vector { Vector, axes }
 import ../model/notation { unknown_names }
+import ../state/desk
 
 const zoom = 90.0
 const radians_per_pixel = 0.01

@@ -1,10 +1,10 @@
 // What the reduced matrix says about the system.
-import ../state/desk
 import ../geometry/frame { free_range }
 import ../math/fraction { Fraction }
 import ../math/outcome { Direction }
 import ../model/answer { first_contradiction, formulas, substitutions }
 import ../model/notation { number_text, unknown_names }
+import ../state/desk
 import ./symbols { Number, Sum, Calculation }
 
 const no_break_space = "\u{a0}"

@@ -1,11 +1,11 @@
 // A map of every route that's been tried. They part where the student took over, and meet at the
 // end.
 import icons { Icon }
-import ../state/desk
-import ../state/undo
 import ../math/route { Step }
 import ../model/lanes { lanes_of }
 import ../model/notation { move_text }
+import ../state/desk
+import ../state/undo
 
 // The map is 100 units wide and each lane is one high. The longest route ends here, and the rest of
 // the width is for bringing the lanes together.

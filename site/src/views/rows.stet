@@ -1,8 +1,10 @@
 // The matrix that's being worked on, whose rows can be dragged onto each other.
 import icons { Icon }
 import page
-import ../state/desk
 import ../model/notation { row_name }
+import ../state/desk
+import ../state/drafting
+import ../state/playing
 import ./symbols { width_in_ems }
 import ./tableau { Marks, Tableau, TableauRow, marks_before }
 
@@ -36,7 +38,7 @@ task let_go_on_escape {
 
 pub view Rows() {
   live widest = desk.route.matrices.map(width_in_ems).max() else 1
-  live marks = if desk.draft is none { marks_before(desk.book.next_step()) } else { Marks {} }
+  live marks = if drafting.draft is none { marks_before(desk.book.next_step()) } else { Marks {} }
 
   <div class="rows" style.--ems={@widest}>
     // A new key starts the rows' animations again.
@@ -53,7 +55,7 @@ pub view Rows() {
           "Drag a row onto another, or click one to multiply it."
         }
       </span>
-      <button class="small pill" on.click={desk.take_over()}>
+      <button class="small pill" on.click={drafting.take_over()}>
         <Icon name={icons.pencil}/>"Make my own move"
       </button>
     </p>
@@ -62,7 +64,11 @@ pub view Rows() {
 
 view LiveRow(row: Size, origin: Int, marks: Marks) {
   live is_dragged = @grip is some(held) and held.row == row and held.is_dragging
-  live is_target = if @grip is some(held) { held.over == row } else { desk.draft?.target == row }
+  live is_target = if @grip is some(held) {
+    held.over == row
+  } else {
+    drafting.draft?.target == row
+  }
 
   <TableauRow
     matrix={desk.matrix}
@@ -92,7 +98,7 @@ view LiveRow(row: Size, origin: Int, marks: Marks) {
 fn pick_up(row: Size, event: PointerEvent) {
   is_second_finger = @grip is some(held) and held.pointer != event.id
   if event.button != 0 or is_second_finger { return }
-  desk.pause()
+  playing.pause()
   @grip = Grip { row, pointer: event.id, start: (event.client_x, event.client_y) }
 }
 
@@ -116,9 +122,9 @@ fn put_down(event: PointerEvent) {
   if held.pointer != event.id { return }
   @grip = none
   if held.over is some(target) {
-    desk.propose(:add, held.row, target)
+    drafting.propose(:add, held.row, target)
   } else if not held.is_dragging {
-    desk.propose_to_multiply(held.row)
+    drafting.propose_to_multiply(held.row)
   }
 }
 

@@ -1,11 +1,11 @@
 // What "Check my working" found.
 import icons { Icon }
-import ../state/desk
-import ../state/findings
 import ../math/matrix { Matrix }
 import ../model/answer { substitutions }
 import ../model/notation { number_text, row_name }
 import ../model/review { Review, Slip }
+import ../state/desk
+import ../state/findings
 import ./tableau { Marks, Tableau, TableauRow }
 
 pub view Verdict(review: Review, moves_left: Int) {
