@@ -1,8 +1,29 @@
 import random
 import test_tabs { BrowserTab, becomes_true, css, open_tab, wait }
-import ./helpers { equations, step, symbols }
+import ./helpers { check_working, enter, equations, open_form, step, symbols }
 
 with test_tabs
+
+test "the README's example runs as shown" {
+  tab = open_tab("/")
+  enter(tab, "2 3 7; 3 -1 5")
+  tab.click("Next")
+  expect symbols(tab, ".journal .formula") == ["R₁←1/2R₁"]
+  expect symbols(tab, "#row-1 .entry") == ["1", "3/2", "7/2"]
+  tab.click("Back")
+  open_form(tab, "Combine")
+  expect symbols(tab, ".composer .label") == ["2R₂", "−3R₁", "newR₂"]
+  tab.click("Make this move")
+  expect symbols(tab, "#row-2 .entry") == ["0", "−11", "−11"]
+  tab.click("Finish from here")
+  expect symbols(tab, ".answer") == ["(x,y)=(2,1)"]
+    and tab.count(css(".substitutions .solved")) == 2
+  expect tab.texts(css(".routes .name")) == ["The method 4 moves", "Your route 1 4 moves"]
+  check_working(tab, "2 3 7; 3 -1 5 → 2 3 7; 0 -11 -10")
+  expect tab.texts(css(".verdict h2")) == ["The slip is in matrix 2"]
+  expect symbols(tab, ".verdict .marked .name") == ["✗R₂"]
+  expect tab.has_text(css(".verdict"), "gives −11 there, and not −10.")
+}
 
 test "each row is beside its equation, and the next move is worked out" {
   tab = open_tab("/")
