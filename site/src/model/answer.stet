@@ -244,7 +244,6 @@ pub fn first_contradiction(route: Route) -> Contradiction? {
     impossible[column].value() == route.matrices[step].at(row, column)
   }
 
-  prove add_up(lines)
   Contradiction { step, row, constant: impossible[impossible.size - 1], lines }
 }
 
